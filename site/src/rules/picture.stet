@@ -1,0 +1,65 @@
+// A picture says which costume stands in each cell of the section.
+import ./costume { Costume }
+import ./grid { Cell, cell_count }
+
+pub data Picture { cells: List<Costume?> } where cells.size == cell_count
+
+// One dancer's spot in a picture.
+pub data Place { cell: Cell, costume: Costume }
+
+pub fn Picture.empty() -> Picture { Picture { cells: List.filled(cell_count, none) } }
+
+pub fn Picture.at(self, cell: Cell) -> Costume? { @cells[cell.index()] }
+
+// Painting with none clears the cell.
+pub fn Picture.paint(edit self, cell: Cell, costume: Costume?) {
+  claim @at(cell) == costume
+  claim every other: Cell { other == cell or @at(other) == (old self).at(other) }
+
+  @cells[cell.index()] = costume
+}
+
+// Exchanges what stands in two cells, either of which may be empty.
+pub fn Picture.exchange(edit self, a: Cell, b: Cell) {
+  claim every costume: Costume { @count(costume) == (old self).count(costume) }
+
+  @cells.swap(a.index(), b.index())
+}
+
+pub fn Picture.count(self, costume: Costume) -> Int { @cells.count(worn => worn == costume) }
+
+pub fn Picture.dancer_count(self) -> Int { @cells.count(worn => worn is not none) }
+
+// Lists everyone in the picture, lane by lane.
+pub fn Picture.places(self) -> List<Place> {
+  var places = List<Place>()
+  for index, worn in @cells {
+    if worn is some(costume) { places.push(Place { cell: Cell.from_index(index), costume }) }
+  }
+
+  places
+}
+
+// Writes a line for each lane, with a costume's letter for a dancer and a dot for an empty cell.
+pub fn Picture.lines(self) -> List<Text> {
+  var lines = List.filled(grid.width, Text(""))
+  for index, worn in @cells {
+    lines[index / grid.length].push_char(Char(worn?.letter else '.'))
+  }
+
+  lines
+}
+
+// Reads what `lines` writes. Cells that the lines don't reach are empty.
+pub fn Picture.from_lines(lines: [Text]) -> Picture? {
+  var picture = Picture.empty()
+  for y, line in lines {
+    for x, letter in line.bytes {
+      cell = try grid.cell_at(x, y)
+      if letter == '.' { continue }
+      picture.paint(cell, try Costume.all.first_where(costume => costume.letter == letter))
+    }
+  }
+
+  picture
+}
