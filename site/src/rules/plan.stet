@@ -1,0 +1,106 @@
+// A plan takes every dancer from one picture to the next. This file says what makes one safe. The
+// planner only proposes routes, and they become a Plan here or not at all.
+import ./costume { Costume }
+import ./grid { Cell }
+import ./picture { Picture, Place }
+
+// Where a dancer stands before the first step, and then after each. A repeated cell is a wait.
+pub data Route { costume: Costume, cells: List<Cell> } where cells.size > 0
+
+pub fn Route.start(self) -> Place { Place { cell: @cells[0], costume: @costume } }
+
+pub fn Route.end(self) -> Place { Place { cell: @cells[@cells.size - 1], costume: @costume } }
+
+// Whether these places are just the picture's: each in the right costume, and none left out.
+pub spec fn fills(places: [Place], picture: Picture) -> Bool {
+  (every place in places { picture.at(place.cell) == place.costume }) and every cell: Cell {
+    picture.at(cell) is none or any place in places { place.cell == cell }
+  }
+}
+
+pub spec fn walks(route: Route, steps: Int) -> Bool {
+  route.cells.size == steps + 1
+    and every step in 0..steps { route.cells[step].distance(route.cells[step + 1]) <= 1 }
+}
+
+// Two dancers never share a cell, and never trade cells in one step.
+pub spec fn stay_clear(a: Route, b: Route) -> Bool {
+  a.cells.size == b.cells.size
+    and (every step in 0..a.cells.size { a.cells[step] != b.cells[step] })
+    and every step in 1..a.cells.size {
+      a.cells[step] != b.cells[step - 1] or b.cells[step] != a.cells[step - 1]
+    }
+}
+
+pub spec fn is_safe(from: Picture, to: Picture, steps: Int, routes: [Route]) -> Bool {
+  fills(routes.map(route => route.start()), from)
+    and fills(routes.map(route => route.end()), to)
+    and (every route in routes { walks(route, steps) })
+    and every i, a in routes {
+      every j, b in routes { i == j or stay_clear(a, b) }
+    }
+}
+
+pub type Plan {
+  pub readonly from: Picture,
+  pub readonly to: Picture,
+  pub readonly steps: Size,
+  pub readonly routes: List<Route>,
+}
+  claim is_safe(@from, @to, @steps, @routes)
+
+pub fn Plan.checked(from: Picture, to: Picture, steps: Size, routes: [Route]) -> Plan? {
+  claim (result is not none) == is_safe(from, to, steps, routes)
+  claim if result is some(plan) {
+    plan.from == from and plan.to == to and plan.steps == steps and plan.routes == routes
+  }
+
+  if not is_roll_call(routes.map(route => route.start()), from) { return none }
+  if not is_roll_call(routes.map(route => route.end()), to) { return none }
+  if not routes.all(route => can_walk(route, steps)) { return none }
+  for i, a in routes {
+    for j, b in routes {
+      if i != j and collide(a, b) { return none }
+    }
+  }
+
+  Plan { from, to, steps, routes }
+}
+
+fn is_roll_call(places: [Place], picture: Picture) -> Bool {
+  claim result == fills(places, picture)
+
+  for y in 0..grid.width {
+    for x in 0..grid.length {
+      cell = Cell { x, y }
+      if picture.at(cell) is not none and not places.any(place => place.cell == cell) {
+        return false
+      }
+    }
+  }
+
+  places.all(place => picture.at(place.cell) == place.costume)
+}
+
+fn can_walk(route: Route, steps: Size) -> Bool {
+  claim result == walks(route, steps)
+
+  if route.cells.size != steps + 1 { return false }
+  for step in 0..steps {
+    if route.cells[step].distance(route.cells[step + 1]) > 1 { return false }
+  }
+
+  true
+}
+
+fn collide(a: Route, b: Route) -> Bool {
+  require a.cells.size == b.cells.size
+  claim result == not stay_clear(a, b)
+
+  for step, cell in a.cells {
+    if cell == b.cells[step] { return true }
+    if step > 0 and cell == b.cells[step - 1] and b.cells[step] == a.cells[step - 1] { return true }
+  }
+
+  false
+}
