@@ -1,0 +1,151 @@
+// Plans a change by negotiation. Everyone starts on the straight way to their match. In each round,
+// those who collide choose again, and the cells that they fought over get dearer. If that stops
+// helping, the change is given one more step.
+import random
+import ../rules/grid { Cell, CellIndex }
+import ../rules/picture { Picture }
+import ../rules/plan { Plan, Route }
+import ./matching { Trip }
+import ./routing
+import ./traffic { Track, Traffic, Walker }
+
+// The search gives up when the change is this long, or when it has routed this many steps in all.
+// Neither depends on a clock, and the dice are seeded, so the same two pictures always get the same
+// answer.
+pub const max_steps = 60
+const max_work = 3_000_000
+
+// How many rounds may pass with no fewer collisions, before a step is added.
+const patience = 50
+
+pub type Progress = searching | found(Plan) | stuck
+
+pub type Search {
+  from: Picture,
+  to: Picture,
+  walkers: List<Walker>,
+  traffic: Traffic,
+  fewest_colliding: Int,
+  idle_rounds: Int = 0,
+  // Dancers who always chose in the same order could dodge each other in the same way forever.
+  dice: random.Rng = random.new(1),
+  pub readonly work: Int = 0,
+}
+
+// The pictures' counts have to match.
+pub fn Search.new(from: Picture, to: Picture) -> Search {
+  trips = matching.match_dancers(from, to)
+  steps = trips.map(trip => trip.start.cell.distance(trip.goal)).max() else 0
+  walkers =
+    trips.map(trip => Walker { costume: trip.start.costume, track: straight_track(trip, steps) })
+  Search { from, to, traffic: Traffic(steps, walkers), fewest_colliding: walkers.size, walkers }
+}
+
+fn straight_track(trip: Trip, steps: Size) -> Track {
+  var cell = trip.start.cell, track: Track = [cell.index()]
+  for _ in 0..steps {
+    if cell.x != trip.goal.x {
+      cell.x += (trip.goal.x - cell.x).clamp(-1, 1)
+    } else {
+      cell.y += (trip.goal.y - cell.y).clamp(-1, 1)
+    }
+
+    track.push(cell.index())
+  }
+
+  track
+}
+
+// Does one round, so that a page can draw between rounds.
+pub fn Search.advance(edit self) -> Progress {
+  colliding = @walkers.count(walker => @traffic.collides(walker))
+  if colliding == 0 { return :found(@finish()) }
+  if @work > max_work { return :stuck }
+
+  @idle_rounds = if colliding < @fewest_colliding { 0 } else { @idle_rounds + 1 }
+  @fewest_colliding = min(@fewest_colliding, colliding)
+  if @idle_rounds > patience {
+    if @traffic.steps == max_steps { return :stuck }
+    @add_step()
+  }
+
+  var turns = List.filled_by(@walkers.size, i => i)
+  @dice.shuffle(edit turns)
+  for i in turns {
+    if not @traffic.collides(@walkers[i]) { continue }
+    @traffic.hold_grudges(@walkers[i])
+    if @dice.below(3) == 0 { @trade_goals(i) }
+    @reroute(i, routing.haggling_price)
+  }
+
+  :searching
+}
+
+// Two dancers in one costume needn't get past each other. Each can finish the other's track.
+fn Search.trade_goals(edit self, i: Int) {
+  for j in 0..@walkers.size {
+    if j == i or @walkers[j].costume != @walkers[i].costume { continue }
+    step = first_meeting(@walkers[i].track, @walkers[j].track) else continue
+    (mine, theirs) = (@walkers[i].track, @walkers[j].track)
+    @replace_track(i, mine[..step] + theirs[step..])
+    @replace_track(j, theirs[..step] + mine[step..])
+    return
+  }
+}
+
+fn first_meeting(a: [CellIndex], b: [CellIndex]) -> Int? {
+  for step in 1..a.size {
+    if a[step] == b[step] or (a[step] == b[step - 1] and b[step] == a[step - 1]) { return step }
+  }
+
+  none
+}
+
+fn Search.replace_track(edit self, i: Int, take track: Track) {
+  @traffic.remove(@walkers[i])
+  @walkers[i].track = track
+  @traffic.add(@walkers[i])
+}
+
+fn Search.reroute(edit self, i: Int, collision_price: i32) {
+  edit walker = @walkers[i]
+  (start, goal) = (walker.track[0], walker.track[@traffic.steps])
+  @traffic.remove(walker)
+  walker.track = routing.cheapest_track(@traffic, start, goal, collision_price)
+  walker.weight += 1
+  @traffic.add(walker)
+  @work += @traffic.steps
+}
+
+fn Search.add_step(edit self) {
+  for edit walker in @walkers { walker.track.push(walker.track[@traffic.steps]) }
+  @forget_quarrels(@traffic.steps + 1)
+  @fewest_colliding = @walkers.size
+  @idle_rounds = 0
+}
+
+fn Search.forget_quarrels(edit self, steps: Size) {
+  for edit walker in @walkers { walker.weight = 1 }
+  @traffic = Traffic(steps, @walkers)
+}
+
+fn Search.finish(edit self) -> Plan {
+  // Grudges leave detours and waits behind, so everyone chooses twice more without them.
+  @forget_quarrels(@traffic.steps)
+  for _ in 0..2 {
+    for i in 0..@walkers.size { @reroute(i, routing.forbidding_price) }
+  }
+
+  // That can leave a step in which nobody moves.
+  var kept: List<Int> = [0]
+  for step in 1..=@traffic.steps {
+    if @walkers.any(walker => walker.track[step] != walker.track[step - 1]) { kept.push(step) }
+  }
+
+  routes = @walkers.map(walker => Route {
+    costume: walker.costume,
+    cells: kept.map(step => Cell.from_index(walker.track[step])),
+  })
+
+  Plan.checked(@from, @to, kept.size - 1, routes) else panic("the planner's routes aren't safe")
+}
