@@ -3,6 +3,7 @@
 import ./costume { Costume }
 import ./grid { Cell }
 import ./picture { Picture, Place }
+import ./rhythm { Steps }
 
 // Where a dancer stands before the first step, and then after each. A repeated cell is a wait.
 pub data Route { costume: Costume, cells: List<Cell> } where cells.size > 0
@@ -44,12 +45,12 @@ pub spec fn is_safe(from: Picture, to: Picture, steps: Int, routes: [Route]) -> 
 pub type Plan {
   pub readonly from: Picture,
   pub readonly to: Picture,
-  pub readonly steps: Size,
+  pub readonly steps: Steps,
   pub readonly routes: List<Route>,
 }
   claim is_safe(@from, @to, @steps, @routes)
 
-pub fn Plan.checked(from: Picture, to: Picture, steps: Size, routes: [Route]) -> Plan? {
+pub fn Plan.checked(from: Picture, to: Picture, steps: Steps, routes: [Route]) -> Plan? {
   claim (result is not none) == is_safe(from, to, steps, routes)
   claim if result is some(plan) {
     plan.from == from and plan.to == to and plan.steps == steps and plan.routes == routes

@@ -1,0 +1,72 @@
+// A change sets a plan to the rhythm, and says where each dancer is on the avenue itself.
+import ./plan { Plan }
+import ./rhythm { Rhythm }
+
+// The longest plan takes 120 beats at the slowest rhythm, so every plan can be given enough.
+pub const max_beats = 128
+
+pub type Beats = Int where 1 <= it <= max_beats, "Give a change from 1 to 128 beats."
+
+// A cell of the avenue, measured from where the section stood as the change began.
+pub data Spot { x: Int, y: Int }
+
+// `allowed` is what the director gave it.
+pub data Change { plan: Plan, rhythm: Rhythm, allowed: Beats }
+
+pub fn Change.needed(self) -> Int { @rhythm.beats_for(@plan.steps) }
+
+pub fn Change.is_accepted(self) -> Bool { @needed() <= @allowed }
+
+// A change that has too few beats runs over. Nobody is hurried or moved by magic.
+pub fn Change.beats(self) -> Int { max(@allowed, @needed()) }
+
+pub fn Change.counts(self) -> Size { @beats() * @rhythm.pace }
+
+// How far the section goes during the change.
+pub fn Change.advance(self) -> Size { @rhythm.marched(@counts()) }
+
+// Where a dancer is after this many counts. The stage and the cards are both drawn from this.
+pub fn Change.spot(self, dancer: Size, counts: Size) -> Spot {
+  require dancer < @plan.routes.size
+
+  cell = @plan.routes[dancer].cells[min(@rhythm.free_counts(counts), @plan.steps)]
+  Spot { x: cell.x + @rhythm.marched(counts), y: cell.y }
+}
+
+spec fn distance(a: Spot, b: Spot) -> Int { (a.x - b.x).abs() + (a.y - b.y).abs() }
+
+// Nobody covers more than a cell in a count, or more than the pace in a beat, the march included.
+pub proof fn keeps_the_pace(change: Change, dancer: Size, count: Size) {
+  require dancer < change.plan.routes.size and count <= change.counts()
+
+  spec here = change.spot(dancer, count)
+  claim distance(here, change.spot(dancer, count + 1)) <= 1
+  claim distance(here, change.spot(dancer, count + change.rhythm.pace)) <= change.rhythm.pace
+}
+
+// Two dancers are never in one cell of the avenue, and never meet halfway through a step either.
+pub proof fn never_collide(change: Change, a: Size, b: Size, count: Size) {
+  require a < change.plan.routes.size and b < change.plan.routes.size and a != b
+  require count <= change.counts()
+
+  spec a_now = change.spot(a, count)
+  spec b_now = change.spot(b, count)
+  spec a_next = change.spot(a, count + 1)
+  spec b_next = change.spot(b, count + 1)
+  claim a_now != b_now
+  claim a_next != b_now or b_next != a_now
+  claim a_now.x + a_next.x != b_now.x + b_next.x or a_now.y + a_next.y != b_now.y + b_next.y
+}
+
+// Each dancer starts and ends in their places, and if the change is accepted, they end on time.
+pub proof fn arrives(change: Change, dancer: Size) {
+  require dancer < change.plan.routes.size
+
+  spec start = change.plan.routes[dancer].start().cell
+  spec end = change.plan.routes[dancer].end().cell
+  claim change.spot(dancer, 0) == Spot { x: start.x, y: start.y }
+  claim change.spot(dancer, change.counts()).x == end.x + change.advance()
+  claim change.spot(dancer, change.counts()).y == end.y
+  claim change.advance() >= 1
+  claim change.is_accepted() == (change.counts() == change.allowed * change.rhythm.pace)
+}
