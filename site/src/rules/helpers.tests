@@ -1,7 +1,9 @@
 import ./costume { Costume }
 import ./grid { Cell, Column, Lane }
+import ./parade { Formation, Parade }
 import ./picture { Picture }
 import ./plan { Route }
+import ./rhythm { Rhythm }
 
 // Reads a picture whose lanes are separated by slashes, such as "Y.G/.B".
 pub fn drawn(lanes: Str) -> Picture {
@@ -11,4 +13,16 @@ pub fn drawn(lanes: Str) -> Picture {
 // Builds a route from the x and y of each of its cells.
 pub fn route(costume: Costume, cells: [(Column, Lane)]) -> Route {
   Route { costume, cells: cells.map(((x, y)) => Cell { x, y }) }
+}
+
+// A parade at a step a beat, with four beats for each change.
+pub fn parade_of(pictures: [Str]) -> Parade {
+  formations = List.filled_by(pictures.size, i => Formation {
+    id: i + 1,
+    name: "",
+    picture: drawn(pictures[i]),
+    beats: 4,
+  })
+
+  Parade { title: "Test", formations, rhythm: Rhythm { pace: 1, march_gap: 4 } }
 }

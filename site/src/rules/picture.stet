@@ -63,3 +63,12 @@ pub fn Picture.from_lines(lines: [Text]) -> Picture? {
 
   picture
 }
+
+// A saved picture is its lines, which are short and can be read by eye.
+pub Picture is StandIn {
+  rejection = "must be up to 13 lines of up to 21 costume letters or dots"
+
+  fn stand_in(self) -> List<Text> { @lines() }
+
+  fn from_stand_in(take lines: List<Text>) -> Picture? { Picture.from_lines(lines) }
+}

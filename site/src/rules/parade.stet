@@ -1,0 +1,51 @@
+// The document that a director edits, and that's saved.
+import json { Json }
+import ./change { Beats }
+import ./picture { Picture }
+import ./rhythm { Rhythm }
+
+pub const max_formations = 16
+
+// Beats a minute. It only sets how fast the show is played.
+pub type Tempo = Int where 60 <= it <= 160
+
+// `beats` is the time allowed for getting here from the formation before.
+pub data Formation is Json { key id: Int, name: Text, picture: Picture, beats: Beats = 8 }
+
+pub data Parade is Json {
+  title: Text,
+  formations: List<Formation>,
+  rhythm: Rhythm = Rhythm {},
+  tempo: Tempo = 120,
+}
+  where 1 <= formations.size <= max_formations
+    and formations.all(one => formations.count(other => other.id == one.id) == 1)
+
+pub fn Parade.blank() -> Parade {
+  Parade { title: "", formations: [Formation { id: 1, name: "", picture: Picture.empty() }] }
+}
+
+pub fn Parade.index_of(self, id: Int) -> Size? {
+  @formations.find_where(formation => formation.id == id)
+}
+
+// A formation that hasn't been named goes by its position.
+pub fn Parade.name_at(self, index: Size) -> Text {
+  name = @formations[index].name.trim()
+  if name.is_empty() { "Formation {index + 1}" } else { name }
+}
+
+// The new formation starts as a copy of the one before it, so that their counts match.
+pub fn Parade.add_after(edit self, index: Size) {
+  if @formations.size == max_formations { return }
+  var id = 1
+  while @index_of(id) is not none { id += 1 }
+
+  // allow(slow-guard): There are at most sixteen ids to compare.
+  @formations.insert(index + 1, Formation { id, name: "", picture: @formations[index].picture })
+}
+
+// The last formation can't be removed.
+pub fn Parade.remove(edit self, index: Size) {
+  if @formations.size > 1 { _ = @formations.remove(index) }
+}

@@ -1,0 +1,74 @@
+// Judges each change of a parade, and joins up as many as can be played.
+import ./change { Change }
+import ./costume { Costume }
+import ./headcount { Mismatch }
+import ./parade { Parade }
+import ./picture { Picture }
+import ./plan { Plan }
+import ./show { Show }
+
+// Two pictures that follow each other.
+pub data Link { from: Picture, to: Picture }
+
+// What the planner made of each link. It's none where the planner got stuck.
+pub type Answers = Map<Link, Plan?>
+
+pub type Verdict =
+  | accepted(needed: Int)
+  | late(needed: Int)
+  | mismatched(List<Mismatch>)
+  | planning
+  | stuck
+
+// Change 0 leads from the first formation to the second.
+fn link_at(parade: Parade, index: Size) -> Link {
+  Link { from: parade.formations[index].picture, to: parade.formations[index + 1].picture }
+}
+
+// The links that are worth giving to the planner.
+pub fn matching_links(parade: Parade) -> List<Link> {
+  List
+    .filled_by(parade.formations.size - 1, index => link_at(parade, index))
+    .filter(link => headcount.mismatches(link.from, link.to).is_empty())
+}
+
+pub fn verdicts(parade: Parade, answers: Answers) -> List<Verdict> {
+  List.filled_by(parade.formations.size - 1, index => judge(parade, index, answers))
+}
+
+pub fn judge(parade: Parade, index: Size, answers: Answers) -> Verdict {
+  require index + 1 < parade.formations.size
+  spec before = parade.formations[index]
+  spec after = parade.formations[index + 1]
+  claim (result is :mismatched(_)) == any costume: Costume {
+    before.picture.count(costume) != after.picture.count(costume)
+  }
+
+  claim if result is :accepted(needed) { needed <= after.beats }
+  claim if result is :late(needed) { after.beats < needed }
+
+  // Either way, the beats that it asks for are just enough for the planner's steps.
+  claim if result is :accepted(needed) | :late(needed) {
+    answers.get(link_at(parade, index)) is some(some(plan))
+      and needed == parade.rhythm.beats_for(plan.steps)
+  }
+
+  link = link_at(parade, index)
+  mismatches = headcount.mismatches(link.from, link.to)
+  if not mismatches.is_empty() { return :mismatched(mismatches) }
+  answer = answers.get(link) else return :planning
+  plan = answer else return :stuck
+  change = Change { plan, rhythm: parade.rhythm, allowed: parade.formations[index + 1].beats }
+  if change.is_accepted() { :accepted(change.needed()) } else { :late(change.needed()) }
+}
+
+// The show stops before the first change that has no plan.
+pub fn playable_show(parade: Parade, answers: Answers) -> Show {
+  var show = Show(parade.formations[0].picture)
+  for index in 0..parade.formations.size - 1 {
+    some(some(plan)) = answers.get(link_at(parade, index)) else break
+    show.extend(plan, parade.rhythm, parade.formations[index + 1].beats)
+  }
+
+  show
+}

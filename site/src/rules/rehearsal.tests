@@ -1,0 +1,26 @@
+import ../planner/search { planned }
+import ./helpers { parade_of }
+
+fn answers_for(parade: Parade) -> Answers {
+  Map.of(matching_links(parade), link => (link, some(planned(link.from, link.to))))
+}
+
+test "each change is judged by itself, and the show stops at a mismatch" {
+  parade = parade_of(["Y", "...Y", ".......Y", "YY", ".YY"])
+  answers = answers_for(parade)
+  expect verdicts(parade, answers) == [
+    :accepted(4),
+    :late(6),
+    :mismatched([Mismatch { costume: :gold, before: 1, after: 2 }]),
+    :accepted(2),
+  ]
+  expect playable_show(parade, answers).changes.size == 2
+}
+
+test "a change that has no plan isn't played" {
+  parade = parade_of(["Y", ".Y", "..Y"])
+  var answers = Answers()
+  answers[link_at(parade, 0)] = none
+  expect verdicts(parade, answers) == [:stuck, :planning]
+  expect playable_show(parade, answers).changes.is_empty()
+}

@@ -1,0 +1,64 @@
+// A show is a run of changes that follows each dancer through all of them. A dancer is an index,
+// which is the same in `cast` and in the routes of every change.
+import ./change { Beats, Change }
+import ./picture { Picture, Place }
+import ./plan { Plan, Route }
+import ./rhythm { Rhythm }
+
+pub type Show { pub readonly cast: List<Place>, pub readonly changes: List<Change> }
+  // Nobody appears, vanishes or changes costume.
+  claim every change in @changes {
+    change.plan.routes.size == @cast.size
+      and every dancer, route in change.plan.routes { route.costume == @cast[dancer].costume }
+  }
+  // Everyone begins each change where they ended the last.
+  claim every k, change in @changes {
+    every dancer, route in change.plan.routes {
+      route.start()
+        == if k == 0 { @cast[dancer] } else { @changes[k - 1].plan.routes[dancer].end() }
+    }
+  }
+
+// Dancers are numbered by costume, and then from the front left.
+pub fn Show.new(opening: Picture) -> Show {
+  cast = opening.places().sorted_by(place => (Int(place.costume), -place.cell.x, place.cell.y))
+  Show { cast, changes: [] }
+}
+
+fn Show.last_places(self) -> List<Place> {
+  last = @changes.last() else return @cast
+  last.plan.routes.map(route => route.end())
+}
+
+// The plan has to start from the picture that the show has reached.
+pub fn Show.extend(edit self, plan: Plan, rhythm: Rhythm, allowed: Beats) {
+  claim @cast == old @cast and @changes.size == (old @changes).size + 1
+  claim @changes[..@changes.size - 1] == old @changes
+  claim @changes.last() is some(added)
+    and added.plan.from == plan.from
+    and added.plan.to == plan.to
+    and added.plan.steps == plan.steps
+    and added.rhythm == rhythm
+    and added.allowed == allowed
+
+  routes = @last_places().map(place => route_from(plan, place))
+  in_order =
+    Plan.checked(plan.from, plan.to, plan.steps, routes) else panic("a dancer was left out")
+  @changes.push(Change { plan: in_order, rhythm, allowed })
+}
+
+fn route_from(plan: Plan, place: Place) -> Route {
+  plan.routes.first_where(route => route.start() == place) else panic("no route starts there")
+}
+
+// How many beats pass before the change that has this index, or before the end.
+pub fn Show.beats_before(self, index: Size) -> Int {
+  @changes[..index].sum(change => change.beats())
+}
+
+pub fn Show.beats(self) -> Int { @beats_before(@changes.size) }
+
+// How many cells the section advances before the change that has this index, or before the end.
+pub fn Show.advance_before(self, index: Size) -> Int {
+  @changes[..index].sum(change => change.advance())
+}

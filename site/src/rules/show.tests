@@ -1,0 +1,32 @@
+import ../planner/search { planned }
+import ./helpers { drawn }
+
+// Every change gets four beats, at a step a beat.
+pub fn show_of(pictures: [Str]) -> Show {
+  var show = Show(drawn(pictures[0]))
+  for i in 1..pictures.size {
+    show.extend(
+      planned(drawn(pictures[i - 1]), drawn(pictures[i])),
+      Rhythm { pace: 1, march_gap: 4 },
+      4,
+    )
+  }
+
+  show
+}
+
+test "dancers are numbered by costume, and then from the front left" {
+  expect show_of(["GY/YY"]).cast.map(place => place.cell.label()) == ["A20", "B20", "B21", "A21"]
+}
+
+test "a dancer keeps their number from one change to the next" {
+  show = show_of(["Y.....Y", "Y/......Y", "/Y/......Y"])
+  expect show.changes.map(change => change.plan.routes[0].end().cell.label()) == ["B15", "C15"]
+  expect show.changes.map(change => change.plan.routes[1].end().cell.label()) == ["A21", "B21"]
+}
+
+test "a change that runs over makes the show longer" {
+  show = show_of(["Y", ".....Y", "....Y"])
+  expect show.beats_before(1) == 7 and show.beats() == 11
+  expect show.advance_before(1) == 2 and show.advance_before(2) == 3
+}
