@@ -47,5 +47,6 @@ pub fn Parade.add_after(edit self, index: Size) {
 
 // The last formation can't be removed.
 pub fn Parade.remove(edit self, index: Size) {
+  // allow(slow-guard): There are at most sixteen ids to compare.
   if @formations.size > 1 { _ = @formations.remove(index) }
 }
