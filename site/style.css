@@ -27,3 +27,18 @@
 .costume-red { --costume: #ff4f3a }
 
 .app { display: grid; grid-template-rows: auto minmax(0, 1fr); height: 100dvh }
+
+.workshop {
+  display: grid;
+  grid-template: "theater sidebar" minmax(0, 1fr) / minmax(0, 1fr) 20rem;
+  height: 100%;
+}
+
+.theater { grid-area: theater; display: grid; grid-template: minmax(0, 1fr) auto / minmax(0, 1fr) }
+
+.sidebar { grid-area: sidebar; overflow-y: auto; border-left: 1px solid var(--border); background: var(--card) }
+.sidebar section { display: grid; gap: 0.5rem; padding: 0.8rem 1rem; border-bottom: 1px solid var(--border) }
+.sidebar h2 { display: flex; justify-content: space-between; align-items: baseline; margin: 0; font-size: 0.95rem }
+.sidebar h2 small { color: var(--muted-foreground); font-weight: normal }
+
+.shape-menu .thumbnail { width: 3.6rem; height: auto }

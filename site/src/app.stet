@@ -1,8 +1,15 @@
+import widgets/tooltips
+import ./views/masthead { Masthead }
 import ./views/stage { Stage }
+import ./views/toolbox { Toolbox }
 
 view Page() {
   <div class="app dark">
-    <header class="masthead"><h1>"Parade Formation Painter"</h1></header>
-    <main><Stage/></main>
+    <Masthead/>
+    <main class="workshop">
+      <div class="theater"><Stage/></div>
+      <aside class="sidebar"><Toolbox/></aside>
+    </main>
+    <tooltips.Tooltips/>
   </div>
 }

@@ -21,8 +21,10 @@ pub fn Cell.index(self) -> CellIndex { @y * length + @x }
 // Dancers don't step diagonally, so this is the fewest steps between two cells.
 pub fn Cell.distance(self, other: Cell) -> Int { (@x - other.x).abs() + (@y - other.y).abs() }
 
-// The cell that's as far from the other side of the avenue.
-pub fn Cell.mirrored(self) -> Cell { Cell { x: @x, y: width - 1 - @y } }
+// Returns the section's nearest cell to a place that may be outside it.
+pub fn nearest_cell(x: Int, y: Int) -> Cell {
+  Cell { x: x.clamp(0, length - 1), y: y.clamp(0, width - 1) }
+}
 
 // Lanes are lettered from the dancers' left.
 pub fn lane_letter(y: Lane) -> Text { "{Char(u8(65 + y))}" }
@@ -34,5 +36,5 @@ pub fn Cell.label(self) -> Text { "{lane_letter(@y)}{rank_number(@x)}" }
 
 expect Cell { x: 20, y: 0 }.label() == "A1"
 expect Cell { x: 0, y: 12 }.label() == "M21"
-expect Cell { x: 3, y: 2 }.mirrored() == Cell { x: 3, y: 10 }
+expect nearest_cell(-3, 40) == Cell { x: 0, y: 12 }
 expect cell_at(21, 0) is none and cell_at(0, -1) is none

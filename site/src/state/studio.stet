@@ -1,9 +1,52 @@
-// The parade that's open, and which of its formations is being looked at.
+// The parade that's open, its history, and which of its formations is being looked at.
 import storage
+import extra/undo
+import ../rules/parade { Parade }
+import ../rules/picture { Picture }
 import ../rules/sample
 
-live saved = storage.slot("parade", sample.parade())
+// Undo goes back to the formation that was changed, so that what it did can be seen.
+data Version { parade: Parade, selected_id: Int }
+
+var history = undo.History<Version>.new(max_steps: 200)
+var selected_id = 0
+
+// Undo would erase what another tab has done.
+live saved = storage.slot("parade", sample.parade(), on.outside_change: @history.clear())
 
 pub live parade = @saved.value
-pub live index = 0
+pub live index = @parade.index_of(@selected_id) else 0
 pub live formation = @parade.formations[@index]
+pub live can_undo = @history.can_undo()
+pub live can_redo = @history.can_redo()
+
+fn version() -> Version { Version { parade: @parade, selected_id: @formation.id } }
+
+// Makes one step that can be undone, unless it changes nothing.
+pub fn change(make_change: fn(edit Parade)) {
+  var changed = copy @parade
+  make_change(edit changed)
+  if changed == @parade { return }
+  @history.record(version())
+  @saved.set(changed)
+}
+
+pub fn set_picture(picture: Picture) {
+  at = @index
+  change(it => it.formations[at].picture = picture)
+}
+
+pub fn step_back() {
+  var current = version()
+  if @history.undo(edit current) { restore(current) }
+}
+
+pub fn step_forward() {
+  var current = version()
+  if @history.redo(edit current) { restore(current) }
+}
+
+fn restore(earlier: Version) {
+  @saved.set(earlier.parade)
+  @selected_id = earlier.selected_id
+}

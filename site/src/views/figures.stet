@@ -57,3 +57,7 @@ pub view Dots(picture: Picture) {
     }
   }
 }
+
+pub view Thumbnail(picture: Picture) {
+  <svg class="thumbnail" viewBox="-1 -1 22 14" aria-hidden="true"><Dots picture={picture}/></svg>
+}

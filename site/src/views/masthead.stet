@@ -1,0 +1,30 @@
+// The bar along the top.
+import icons { Icon }
+import ../state/studio
+import ./figures { Swatch }
+
+pub view Masthead() {
+  <header class="masthead">
+    <h1><Swatch costume={:gold}/><span>"Parade Formation Painter"</span></h1>
+    <div class="actions">
+      <button
+        class="ghost icon"
+        aria-label="Undo"
+        data-tip="Undo"
+        disabled={not studio.can_undo}
+        on.click={studio.step_back()}
+      >
+        <Icon name={icons.undo_2}/>
+      </button>
+      <button
+        class="ghost icon"
+        aria-label="Redo"
+        data-tip="Redo"
+        disabled={not studio.can_redo}
+        on.click={studio.step_forward()}
+      >
+        <Icon name={icons.redo_2}/>
+      </button>
+    </div>
+  </header>
+}
