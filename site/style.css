@@ -26,11 +26,16 @@
 .costume-pink { --costume: #ff6ec0 }
 .costume-red { --costume: #ff4f3a }
 
+[data-tone="good"] { color: #6fe3a1 }
+[data-tone="late"] { color: #ffb04d }
+[data-tone="bad"] { color: #ff9090 }
+[data-tone="unknown"] { color: var(--muted-foreground) }
+
 .app { display: grid; grid-template-rows: auto minmax(0, 1fr); height: 100dvh }
 
 .workshop {
   display: grid;
-  grid-template: "theater sidebar" minmax(0, 1fr) / minmax(0, 1fr) 20rem;
+  grid-template: "theater sidebar" minmax(0, 1fr) "timeline timeline" auto / minmax(0, 1fr) 20rem;
   height: 100%;
 }
 
@@ -40,5 +45,7 @@
 .sidebar section { display: grid; gap: 0.5rem; padding: 0.8rem 1rem; border-bottom: 1px solid var(--border) }
 .sidebar h2 { display: flex; justify-content: space-between; align-items: baseline; margin: 0; font-size: 0.95rem }
 .sidebar h2 small { color: var(--muted-foreground); font-weight: normal }
+
+.hint { margin: 0; color: var(--muted-foreground); font-size: 0.85rem }
 
 .shape-menu .thumbnail { width: 3.6rem; height: auto }

@@ -1,6 +1,9 @@
 import widgets/tooltips
+import ./views/inspector { Inspector }
 import ./views/masthead { Masthead }
+import ./views/rhythm_fields { RhythmFields }
 import ./views/stage { Stage }
+import ./views/timeline { Timeline }
 import ./views/toolbox { Toolbox }
 
 view Page() {
@@ -8,7 +11,8 @@ view Page() {
     <Masthead/>
     <main class="workshop">
       <div class="theater"><Stage/></div>
-      <aside class="sidebar"><Toolbox/></aside>
+      <aside class="sidebar"><Toolbox/><Inspector/><RhythmFields/></aside>
+      <Timeline/>
     </main>
     <tooltips.Tooltips/>
   </div>

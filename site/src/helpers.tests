@@ -41,3 +41,5 @@ pub fn translation(tab: BrowserTab, selector: Str) -> (F64, F64) {
   [x, y] = pair.words().filter_map(word => word.to_float()) else panic("that isn't a point")
   (x, y)
 }
+
+pub fn select(tab: BrowserTab, formation: Str) { tab.click(css(".tile", text: formation)) }

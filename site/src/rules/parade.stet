@@ -10,13 +10,13 @@ pub const max_formations = 16
 pub type Tempo = Int where 60 <= it <= 160
 
 // `beats` is the time allowed for getting here from the formation before.
-pub data Formation is Json { key id: Int, name: Text, picture: Picture, beats: Beats = 8 }
+pub data Formation is Json { key id: Int, name: Text, picture: Picture, beats: Beats = 16 }
 
 pub data Parade is Json {
   title: Text,
   formations: List<Formation>,
   rhythm: Rhythm = Rhythm {},
-  tempo: Tempo = 120,
+  tempo: Tempo = 130,
 }
   where 1 <= formations.size <= max_formations
     and formations.all(one => formations.count(other => other.id == one.id) == 1)

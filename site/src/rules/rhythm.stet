@@ -10,7 +10,7 @@ pub type Pace = Int where 1 <= it <= 3
 // How many beats pass from one marching step to the next.
 pub type MarchGap = Int where it == 2 or it == 4 or it == 8
 
-pub data Rhythm is Json { pace: Pace = 2, march_gap: MarchGap = 4 }
+pub data Rhythm is Json { pace: Pace = 1, march_gap: MarchGap = 4 }
 
 // How far the section has come after this many counts of a change. It marches on the first one.
 pub fn Rhythm.marched(self, counts: Size) -> Size { counts.ceil_div(@pace * @march_gap) }

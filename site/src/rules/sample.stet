@@ -23,10 +23,10 @@ pub fn parade() -> Parade {
     title: "Ala das Borboletas",
     formations: [
       Formation { id: 1, name: "Butterfly", picture: opening },
-      Formation { id: 2, name: "Jewel", picture: shapes.arrange(opening, :diamond) },
-      Formation { id: 3, name: "Wave", picture: shapes.arrange(opening, :wave), beats: 12 },
+      Formation { id: 2, name: "Jewel", picture: shapes.arrange(opening, :diamond), beats: 12 },
+      Formation { id: 3, name: "Wave", picture: shapes.arrange(opening, :wave) },
       Formation { id: 4, name: "Heart", picture: shapes.arrange(opening, :heart) },
-      Formation { id: 5, name: "Garland", picture: shapes.arrange(opening, :ring) },
+      Formation { id: 5, name: "Garland", picture: shapes.arrange(opening, :ring), beats: 12 },
     ],
   }
 }

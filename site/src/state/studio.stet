@@ -1,6 +1,8 @@
 // The parade that's open, its history, and which of its formations is being looked at.
 import storage
+import extra/sortable
 import extra/undo
+import ../rules/change { Beats }
 import ../rules/parade { Parade }
 import ../rules/picture { Picture }
 import ../rules/sample
@@ -49,4 +51,38 @@ pub fn step_forward() {
 fn restore(earlier: Version) {
   @saved.set(earlier.parade)
   @selected_id = earlier.selected_id
+}
+
+pub fn select(id: Int) { @selected_id = id }
+
+pub fn rename(name: Str) {
+  at = @index
+  change(it => it.formations[at].name = name.trim())
+}
+
+pub fn set_beats(beats: Beats) {
+  at = @index
+  change(it => it.formations[at].beats = beats)
+}
+
+pub fn add_formation() {
+  at = @index
+  change(it => it.add_after(at))
+  if @parade.formations.get(at + 1) is some(added) { select(added.id) }
+}
+
+pub fn remove_formation() {
+  at = @index
+  change(it => it.remove(at))
+  select(@parade.formations[max(at - 1, 0)].id)
+}
+
+pub fn reorder(move: sortable.Move<Int>) {
+  // The first formation is selected by default, and shouldn't lose that by being moved.
+  select(@formation.id)
+  change(it => {
+    var formations = copy it.formations
+    move.apply(edit formations, formation => formation.id)
+    it.formations = formations
+  })
 }

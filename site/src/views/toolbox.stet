@@ -42,7 +42,13 @@ pub view Toolbox() {
   </section>
 }
 
+// The counts to match are the previous formation's, or for the first, the next one's.
+live neighbor = studio.parade.formations.get(if studio.index == 0 { 1 } else { studio.index - 1 })
+
 view Brush(costume: Costume) {
+  live count = easel.picture.count(costume)
+  live gap = @count - (@neighbor?.picture.count(costume) else @count)
+
   <button
     class="brush costume-{costume.name}"
     aria-label={costume.label}
@@ -50,7 +56,12 @@ view Brush(costume: Costume) {
     on.click={easel.choose(:brush(costume))}
   >
     <Swatch costume={costume}/>
-    <span>{costume.label} <b>"{easel.picture.count(costume)}"</b></span>
+    <span>{costume.label} <b>"{@count}"</b></span>
+    if @gap != 0 {
+      <span class="gap">
+        if @gap > 0 { "+{@gap}" } else { "−{-@gap}" }
+      </span>
+    }
   </button>
 }
 
@@ -64,7 +75,7 @@ view MirrorButtons() {
     aria-pressed={@mirrors.left_right}
     on.click={easel.set_mirrors(Mirrors { ..@mirrors, left_right: not @mirrors.left_right })}
   >
-    <Icon name={icons.flip_horizontal_2}/>
+    <Icon name={icons.flip_vertical_2}/>
   </button>
   <button
     class="icon"
@@ -73,7 +84,7 @@ view MirrorButtons() {
     aria-pressed={@mirrors.top_bottom}
     on.click={easel.set_mirrors(Mirrors { ..@mirrors, top_bottom: not @mirrors.top_bottom })}
   >
-    <Icon name={icons.flip_vertical_2}/>
+    <Icon name={icons.flip_horizontal_2}/>
   </button>
 }
 

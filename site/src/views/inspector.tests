@@ -1,0 +1,56 @@
+import test_tabs { css, wait }
+import ../helpers { drag_through, open_parade, select }
+
+with test_tabs
+
+test "a change that needs more time is accepted with the beats that it asks for, and no fewer" {
+  tab = open_parade(["Y", "....Y"])
+  select(tab, "Formation 2")
+  expect tab.texts(css(".report p"))
+    == ["Needs more time. At this pace it takes 6 beats, and it has 4."]
+  tab.click("Give it 6 beats")
+  tab.click("One beat more")
+  expect tab.texts(css(".report")) == ["Accepted. Everyone is in place after 6 of 7 beats."]
+  tab.click("One beat fewer")
+  tab.click("One beat fewer")
+  expect tab.texts(css(".change")) == ["5 beats needs 6"]
+}
+
+test "the pace and the march set how many beats are needed" {
+  tab = open_parade(["Y", "............Y"])
+  expect tab.texts(css(".change small")) == ["needs 16"]
+  tab.type("Pace, at most", "2 steps a beat")
+  expect tab.texts(css(".change small")) == ["needs 7"]
+  tab.type("March forward", "every 2 beats")
+  expect tab.texts(css(".change small")) == ["needs 8"]
+}
+
+test "beats that aren't from 1 to 128 are refused" {
+  tab = open_parade(["Y", ".Y"])
+  select(tab, "Formation 2")
+  tab.type(css("#beats"), "12")
+  tab.press("enter")
+  tab.type(css("#beats"), each("0", "129", "2.5", "many", ""))
+  tab.press("enter")
+  expect tab.texts(css(".change b")) == ["12 beats"]
+}
+
+test "mismatched counts are reported on both sides, until they're painted right" {
+  tab = open_parade(["YYG", "YGGG"])
+  report: List<Text> = [
+    "Gold: 2 before, 1 after, so 1 missing",
+    "Green: 1 before, 3 after, so 2 too many",
+  ]
+  expect tab.texts(css(".report li")) == report
+  expect tab.texts(css(".brush .gap")) == ["+1", "−2"]
+  select(tab, "Formation 2")
+  expect tab.texts(css(".report p")) == ["Counts differ from Formation 1 to Formation 2."]
+  expect tab.texts(css(".report li")) == report
+  expect tab.texts(css(".brush .gap")) == ["−1", "+2"]
+
+  drag_through(tab, [(1, 0)])
+  tab.click("Erase")
+  drag_through(tab, [(3, 0)])
+  wait(100ms)
+  expect tab.texts(css(".report")) == ["Accepted. Everyone keeps their place and marches on."]
+}

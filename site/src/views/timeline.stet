@@ -1,0 +1,81 @@
+// The formations in order, with how each change between them stands.
+import icons { Icon }
+import extra/sortable { Sortable }
+import ../rules/change { Beats }
+import ../rules/parade { max_formations }
+import ../rules/picture { Picture }
+import ../rules/rehearsal { Verdict }
+import ../state/planning
+import ../state/studio
+import ./figures { Thumbnail }
+
+// The first formation has no change before it, and so no verdict.
+data Entry { id: Int, name: Text, picture: Picture, beats: Beats, verdict: Verdict? }
+
+live entries = List.filled_by(studio.parade.formations.size, index => {
+  formation = studio.parade.formations[index]
+  Entry {
+    id: formation.id,
+    name: studio.parade.name_at(index),
+    picture: formation.picture,
+    beats: formation.beats,
+    verdict: planning.verdicts.get(index - 1),
+  }
+})
+
+pub view Timeline() {
+  <section class="timeline" aria-label="Running order">
+    <Sortable
+      items={@entries}
+      id={entry => entry.id}
+      name={entry => entry.name}
+      label="Formations"
+      flow={:across}
+      on.move={studio.reorder(value)}
+    >
+      view row(entry) { <Tile entry={entry}/> }
+    </Sortable>
+    <button
+      class="add"
+      disabled={@entries.size == max_formations}
+      on.click={studio.add_formation()}
+    >
+      <Icon name={icons.plus}/>"Add formation"
+    </button>
+  </section>
+}
+
+view Tile(entry: Entry) {
+  if entry.verdict is some(verdict) {
+    <button class="plain change" data-tone={tone(verdict)} on.click={studio.select(entry.id)}>
+      <b>{entry.beats.with_noun("beat", "beats")}</b>
+      <span class="arrow"></span>
+      <small>{summary(verdict)}</small>
+    </button>
+  }
+  <button
+    class="plain tile"
+    aria-current={entry.id == studio.formation.id}
+    on.click={studio.select(entry.id)}
+  >
+    <Thumbnail picture={entry.picture}/>
+    <span>{entry.name}</span>
+  </button>
+}
+
+fn summary(verdict: Verdict) -> Text {
+  match verdict {
+    :accepted(_) => "✓ fits"
+    :late(needed) => "needs {needed}"
+    :mismatched(_) => "counts differ"
+    :planning => "planning…"
+    :stuck => "no route"
+  }
+}
+
+pub table tone(verdict: Verdict) -> Literal {
+  :accepted(_)             => "good"
+  :late(_)                 => "late"
+  :mismatched(_) or :stuck => "bad"
+  :planning                => "unknown"
+}
