@@ -7,7 +7,7 @@ import ./rhythm { Rhythm }
 pub const max_formations = 16
 
 // Beats a minute. It only sets how fast the show is played.
-pub type Tempo = Int where 60 <= it <= 160
+pub type Tempo = Int where 60 <= it <= 160, "Choose a tempo from 60 to 160."
 
 // `beats` is the time allowed for getting here from the formation before.
 pub data Formation is Json { key id: Int, name: Text, picture: Picture, beats: Beats = 16 }

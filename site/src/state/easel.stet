@@ -2,6 +2,7 @@
 import ../rules/grid { Cell }
 import ../rules/parade { Formation }
 import ../rules/stroke { Mirrors, Stroke, Tool }
+import ./player
 import ./studio
 
 // `pointer` is none for a stroke that's made with the keys.
@@ -13,8 +14,9 @@ pub var cursor = Cell { x: grid.length / 2, y: grid.width / 2 }
 
 var gesture: Gesture? = none
 
-// A stroke is dropped if its formation changes under it, as by Undo or in another tab.
-live is_stale = @gesture is some(gesture) and gesture.formation != studio.formation
+// A stroke is dropped if the show starts, or if its formation changes under it, as by Undo.
+live is_stale =
+  @gesture is some(gesture) and (player.is_watching or gesture.formation != studio.formation)
 
 task drop_stale_stroke {
   run while @is_stale
@@ -32,6 +34,7 @@ pub live picture = if @is_drawing and @gesture is some(gesture) {
 }
 
 pub fn choose(chosen: Tool) {
+  player.stop()
   cancel()
   @tool = chosen
 }

@@ -19,7 +19,7 @@ fn hem(points: Size, depth: F64, is_sharp: Bool) -> Text {
   corners = List.filled_by(samples, i => {
     angle = tau * F64(i) / F64(samples)
     swell = (angle * F64(points) / 2.0).sin().abs()
-    radius = 0.43 * (1.0 - depth * (if is_sharp { swell } else { 1.0 - swell }))
+    radius = 0.41 * (1.0 - depth * (if is_sharp { swell } else { 1.0 - swell }))
     "{(radius * angle.cos()).to_fixed(3)} {(radius * angle.sin()).to_fixed(3)}"
   })
 
@@ -27,10 +27,11 @@ fn hem(points: Size, depth: F64, is_sharp: Bool) -> Text {
 }
 
 // A dancer seen from above. `spin` is in degrees.
-pub view Dancer(costume: Costume, x: F64, y: F64, spin: F64 = 0.0) {
+pub view Dancer(costume: Costume, x: F64, y: F64, spin: F64 = 0.0, ...g) {
   <g
     class="dancer costume-{costume.name}"
     transform="translate({x.to_fixed(2)} {y.to_fixed(2)}) rotate({spin.to_fixed(0)})"
+    ...
   >
     <path class="skirt" d={skirts[Int(costume)]}/>
     <circle class="bodice" r="0.15"/>
@@ -45,6 +46,10 @@ pub view Swatch(costume: Costume) {
 
 // A path that shows as a dot in each cell, when it's stroked with round ends.
 pub fn dots(cells: [Cell]) -> Text { cells.map(cell => "M{cell.x} {cell.y}h0").join("") }
+
+pub fn line_through(cells: [Cell]) -> Text {
+  "M" + cells.map(cell => "{cell.x} {cell.y}").join("L")
+}
 
 // Draws each costume's dancers as dots.
 pub view Dots(picture: Picture) {

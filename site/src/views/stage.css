@@ -6,3 +6,19 @@
   user-select: none;
   touch-action: none;
 }
+
+.frame { position: relative }
+
+.captions { position: absolute; inset: 0.5rem 0.75rem auto; display: flex; justify-content: space-between; align-items: start; gap: 0.5rem }
+.captions.below { inset: auto 0.75rem 0.5rem; justify-content: center }
+.captions button { flex: none }
+
+.caption { margin: 0; padding: 0.25rem 0.8rem; border-radius: 1rem; background: rgb(18 10 34 / 0.92); font-variant-numeric: tabular-nums }
+.caption b { margin-inline-end: 0.4rem }
+.note { font-size: 0.85rem }
+
+@media (width < 52rem) {
+  .caption { font-size: 0.75rem }
+  .captions { inset-block-start: 0.2rem }
+  .captions.below { inset-block: auto 0.15rem }
+}

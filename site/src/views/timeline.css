@@ -18,6 +18,7 @@
 .tile span { padding: 0.2rem 1.5rem 0 0.25rem; overflow: hidden; font-size: 0.85rem; text-align: start; text-overflow: ellipsis; white-space: nowrap }
 
 .change { display: grid; grid-template-columns: 1fr; gap: 0.35rem; width: 5.4rem; padding: 0.5rem 0.3rem; text-align: center }
+.change.playing { border-radius: var(--radius); background: var(--accent) }
 .change b { color: var(--foreground); font-size: 0.85rem }
 .change small { color: inherit; font-size: 0.75rem; white-space: nowrap }
 .arrow { height: 0.6rem; margin: 0 0.3rem; background: currentColor; clip-path: polygon(0 40%, 86% 40%, 86% 0, 100% 50%, 86% 100%, 86% 60%, 0 60%) }

@@ -6,6 +6,7 @@ import ../rules/parade { max_formations }
 import ../rules/picture { Picture }
 import ../rules/rehearsal { Verdict }
 import ../state/planning
+import ../state/player
 import ../state/studio
 import ./figures { Thumbnail }
 
@@ -47,7 +48,12 @@ pub view Timeline() {
 
 view Tile(entry: Entry) {
   if entry.verdict is some(verdict) {
-    <button class="plain change" data-tone={tone(verdict)} on.click={studio.select(entry.id)}>
+    <button
+      class="plain change"
+      class.playing={@playing_id == entry.id}
+      data-tone={tone(verdict)}
+      on.click={open(entry.id)}
+    >
       <b>{entry.beats.with_noun("beat", "beats")}</b>
       <span class="arrow"></span>
       <small>{summary(verdict)}</small>
@@ -56,11 +62,18 @@ view Tile(entry: Entry) {
   <button
     class="plain tile"
     aria-current={entry.id == studio.formation.id}
-    on.click={studio.select(entry.id)}
+    on.click={open(entry.id)}
   >
     <Thumbnail picture={entry.picture}/>
     <span>{entry.name}</span>
   </button>
+}
+
+live playing_id = player.current.map(frame => studio.parade.formations[frame.change_index + 1].id)
+
+fn open(id: Int) {
+  player.stop()
+  studio.select(id)
 }
 
 fn summary(verdict: Verdict) -> Text {

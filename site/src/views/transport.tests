@@ -1,0 +1,93 @@
+import test_tabs { BrowserTab, css, wait }
+import ../helpers { open_parade, positions, select, translation }
+
+with test_tabs
+
+// Where the gold dancer is on the avenue, which slides under the camera.
+fn on_avenue(tab: BrowserTab) -> Text {
+  (x, y) = positions(tab, "gold")[0]
+  "{(x - translation(tab, ".avenue").0).to_fixed(1)}, {y.to_fixed(1)}"
+}
+
+test "the stage shows each count where the plan puts it, with the march" {
+  tab = open_parade(["Y", "..Y", "/..Y"])
+  expect tab.texts(css(".length")) == ["8 beats, 2 cells forward"]
+  var seen = List<Text>()
+  for count in 1..=8 {
+    tab.type("Place in the show", "{count}")
+    seen.push(on_avenue(tab))
+  }
+
+  expect seen == [
+    "1.0, 0.0", "2.0, 0.0", "3.0, 0.0", "3.0, 0.0", "4.0, 0.0", "4.0, 1.0", "4.0, 1.0", "4.0, 1.0",
+  ]
+}
+
+test "the show plays at its tempo, pauses, ends and plays again" {
+  tab = open_parade(["Y", "..Y", "/..Y"])
+  tab.type("Tempo", "60")
+  tab.click("Play")
+  wait(2500ms)
+  tab.click("Pause")
+  wait(5s)
+  expect tab.texts(css(".now")) == ["Formation 1 → Formation 2 Beat 3 of 4"]
+  tab.click("Play")
+  wait(2s)
+  expect tab.texts(css(".now")) == ["Formation 2 → Formation 3 Beat 1 of 4"]
+  wait(5s)
+  expect positions(tab, "gold") == [(2.0, 1.0)]
+  tab.click("Play")
+  expect tab.texts(css(".now")) == ["Formation 1 → Formation 2 Beat 1 of 4"]
+}
+
+test "Play starts at the change into the selected formation" {
+  tab = open_parade(["Y", "..Y", "/..Y"])
+  select(tab, "Formation 3")
+  tab.click("Play")
+  wait(200ms)
+  expect tab.texts(css(".now b")) == ["Formation 2 → Formation 3"]
+  tab.click("Play from the start")
+  expect tab.texts(css(".now b")) == ["Formation 1 → Formation 2"]
+}
+
+test "a change that needs more time is played running over" {
+  tab = open_parade(["Y", "....Y"])
+  expect tab.count(css(".overrun")) == 1
+  tab.type("Place in the show", "6")
+  expect tab.texts(css(".now")) == ["Formation 1 → Formation 2 2 beats over its 4"]
+  expect on_avenue(tab) == "6.0, 0.0"
+}
+
+test "the show stops before mismatched counts, and says so" {
+  tab = open_parade(["Y", ".Y", "YY"])
+  tab.click("Play")
+  wait(5s)
+  expect tab.is_visible("The show stops here, since the change to Formation 3 has no plan.")
+  expect positions(tab, "gold") == [(1.0, 0.0)]
+}
+
+test "with nothing to play, the page says what's missing" {
+  expect open_parade(["", ""]).is_visible("Paint some dancers in the first formation.")
+  expect open_parade(["Y"]).is_visible("Add a second formation, and then there's a change to play.")
+  expect open_parade(["Y", "G"]).is_disabled("Play")
+}
+
+test "an edit, a tool or a formation takes the stage back to painting" {
+  tab = open_parade(["Y", "..Y", "/..Y"])
+  tab.click("Play")
+  wait(3s)
+  expect tab.count(css(".canvas")) == 0
+  tab.click(each("Delete formation", "Erase", "Formation 2", "Back to painting"))
+  expect tab.count(css(".canvas")) == 1 and tab.is_visible("Play")
+}
+
+test "routes are drawn for everyone, or for the dancer who's followed" {
+  tab = open_parade(["/Y/G", "/..Y//G"])
+  select(tab, "Formation 2")
+  tab.click("Routes")
+  expect tab.attribute(css(".routes .costume-gold path"), "d") == "M0 1L1 1L2 1"
+  tab.type("Place in the show", "1")
+  tab.click(css(".stage .dancer.costume-green"))
+  expect tab.is_visible("Following dancer 2, in green")
+  expect tab.attribute(css(".followed-route"), "d") == "M0 2L0 3L0 3"
+}
