@@ -31,7 +31,12 @@
 [data-tone="bad"] { color: #ff9090 }
 [data-tone="unknown"] { color: var(--muted-foreground) }
 
-.app { display: grid; grid-template-rows: auto minmax(0, 1fr); height: 100dvh }
+@media screen {
+  .app { display: grid; grid-template: auto minmax(0, 1fr) / minmax(0, 1fr); height: 100dvh }
+  .screen { height: 100%; overflow-y: auto }
+}
+
+.screen { margin: 0; padding: 0 }
 
 .workshop {
   display: grid;

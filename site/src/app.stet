@@ -1,4 +1,7 @@
+import widgets/tabs
 import widgets/tooltips
+import ./state/screens
+import ./views/cards { Cards }
 import ./views/inspector { Inspector }
 import ./views/masthead { Masthead }
 import ./views/rhythm_fields { RhythmFields }
@@ -10,11 +13,22 @@ import ./views/transport { Transport }
 view Page() {
   <div class="app dark">
     <Masthead/>
-    <main class="workshop">
-      <div class="theater"><Stage/><Transport/></div>
-      <aside class="sidebar"><Toolbox/><Inspector/><RhythmFields/></aside>
-      <Timeline/>
+    <main>
+      <tabs.Panel id="screens" class="screen">
+        match screens.current {
+          :avenue => <Workshop/>
+          :cards => <Cards/>
+        }
+      </tabs.Panel>
     </main>
     <tooltips.Tooltips/>
+  </div>
+}
+
+view Workshop() {
+  <div class="workshop">
+    <div class="theater"><Stage/><Transport/></div>
+    <Timeline/>
+    <aside class="sidebar"><Toolbox/><Inspector/><RhythmFields/></aside>
   </div>
 }

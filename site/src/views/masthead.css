@@ -8,3 +8,7 @@
 
 h1 { display: flex; align-items: center; gap: 0.5rem; margin: 0; font-size: 1.05rem; white-space: nowrap }
 .actions { display: flex; gap: 0.25rem; margin-inline-start: auto }
+
+@media print {
+  .masthead { display: none }
+}

@@ -1,11 +1,22 @@
 // The bar along the top.
 import icons { Icon }
+import widgets/tabs
+import ../state/screens { Screen }
 import ../state/studio
 import ./figures { Swatch }
 
 pub view Masthead() {
   <header class="masthead">
     <h1><Swatch costume={:gold}/><span>"Parade Formation Painter"</span></h1>
+    <tabs.Tabs
+      id="screens"
+      aria-label="Screens"
+      items={Screen.all}
+      selected={screens.current}
+      on.select={screens.open(value)}
+    >
+      view label(screen) { {screen.label} }
+    </tabs.Tabs>
     <div class="actions">
       <button
         class="ghost icon"

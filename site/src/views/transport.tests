@@ -75,7 +75,7 @@ test "with nothing to play, the page says what's missing" {
 test "an edit, a tool or a formation takes the stage back to painting" {
   tab = open_parade(["Y", "..Y", "/..Y"])
   tab.click("Play")
-  wait(3s)
+  wait(200ms)
   expect tab.count(css(".canvas")) == 0
   tab.click(each("Delete formation", "Erase", "Formation 2", "Back to painting"))
   expect tab.count(css(".canvas")) == 1 and tab.is_visible("Play")

@@ -1,0 +1,67 @@
+// What a dancer's card tells them to do. Its directions are the dancer's own, facing down the
+// avenue.
+import ./change { Change, Spot }
+import ./show { Show }
+
+// A dancer who waits has further to go, and one who holds has arrived.
+pub table Move | sign: Str | meaning: Str          | dx: Int | dy: Int {
+  march        | "▲"       | "march with everyone" | 1       | 0
+  forward      | "↑"       | "step forward"        | 1       | 0
+  back         | "↓"       | "step back"           | -1      | 0
+  left         | "←"       | "step left"           | 0       | -1
+  right        | "→"       | "step right"          | 0       | 1
+  wait         | "○"       | "wait"                | 0       | 0
+  hold         | "·"       | "samba in place"      | 0       | 0
+}
+
+pub fn move_on(change: Change, dancer: Size, count: Size) -> Move {
+  require dancer < change.plan.routes.size and count < change.counts()
+
+  // Whoever follows their card is always where the plan has them.
+  spec here = change.spot(dancer, count)
+  claim change.spot(dancer, count + 1) == Spot { x: here.x + result.dx, y: here.y + result.dy }
+  claim (result == :march) == change.rhythm.marches_on(count)
+
+  if change.rhythm.marches_on(count) { return :march }
+  cells = change.plan.routes[dancer].cells
+  step = change.rhythm.free_counts(count)
+  if step >= change.plan.steps { return :hold }
+  (from, to) = (cells[step], cells[step + 1])
+  if to.x != from.x {
+    return if to.x > from.x { :forward } else { :back }
+  }
+
+  if to.y != from.y {
+    return if to.y > from.y { :right } else { :left }
+  }
+
+  if cells[step..].all(cell => cell == from) { :hold } else { :wait }
+}
+
+// One move for each count of the change.
+pub fn moves(change: Change, dancer: Size) -> List<Move> {
+  List.filled_by(change.counts(), count => move_on(change, dancer, count))
+}
+
+// The dancer's own steps in words, such as "3 left, wait 1, 2 forward".
+pub fn summary(all_moves: [Move]) -> Text {
+  var runs = List<(Move, Int)>()
+  for move in all_moves {
+    if move is :march | :hold { continue }
+    if edit runs.last() is some(run) and run.0 == move { run.1 += 1 } else { runs.push((move, 1)) }
+  }
+
+  if runs.is_empty() { return "Keep your place" }
+  runs
+    .map(((move, times)) => if move == :wait { "wait {times}" } else { "{times} {move.name}" })
+    .join(", ")
+}
+
+// Cards stop before the first change that isn't accepted, since its counts would be wrong.
+pub fn printable_changes(show: Show) -> Size {
+  claim result <= show.changes.size
+  claim every index in 0..result { show.changes[index].is_accepted() }
+  claim result == show.changes.size or not show.changes[result].is_accepted()
+
+  show.changes.find_where(change => not change.is_accepted()) else show.changes.size
+}

@@ -1,0 +1,65 @@
+// One dancer's card. Its maps have the front at the top, so that they agree with its arrows.
+import ../rules/card { Move }
+import ../rules/change { Change }
+import ../rules/grid
+import ../state/planning
+import ../state/studio
+import ./figures { Swatch, dots, line_through }
+
+// Every card shows the same formations behind its routes.
+live backdrops =
+  planning.show.changes.map(change => dots(change.plan.routes.map(route => route.end().cell)))
+
+pub view DancerCard(dancer: Size, change_count: Size, is_whole: Bool) {
+  place = planning.show.cast.get(dancer) else return
+
+  <article class="dancer-card costume-{place.costume.name}">
+    <header>
+      <Swatch costume={place.costume}/>
+      <h2>"No. {dancer + 1} · {place.costume.label}"</h2>
+      <span>{studio.parade.title}</span>
+    </header>
+    <p class="start">
+      "Start in {studio.parade.name_at(0)} at "<b>{place.cell.label()}</b>
+      ": lane {grid.lane_letter(place.cell.y)} from the left, rank {grid.rank_number(place.cell.x)} from the front."
+    </p>
+    for index, change in planning.show.changes key index {
+      if index < change_count { <Leg change={change} index={index} dancer={dancer}/> }
+    }
+    if not is_whole {
+      <p class="unfinished">"This card stops early. The next change isn't ready."</p>
+    }
+    <footer>
+      for move in Move.all { <span><b>{move.sign}</b>" {move.meaning}"</span> }
+    </footer>
+  </article>
+}
+
+view Leg(change: Change, index: Size, dancer: Size) {
+  route = change.plan.routes.get(dancer) else return
+  moves = card.moves(change, dancer)
+
+  <section>
+    <svg viewBox="-1 -21 14 22" aria-hidden="true">
+      <g transform="rotate(-90)">
+        <path class="others" d={@backdrops.get(index)}/>
+        <path class="way" d={line_through(route.cells)}/>
+        <circle cx={route.end().cell.x} cy={route.end().cell.y} r="0.85"/>
+      </g>
+    </svg>
+    <div>
+      <h3>"{studio.parade.name_at(index + 1)}: go to {route.end().cell.label()}"</h3>
+      <p class="summary">{card.summary(moves)}</p>
+      <ol class="beats" style.--pace="{change.rhythm.pace}">
+        for beat, counts in moves.chunks(change.rhythm.pace) key beat {
+          <li
+            class.marching={counts.has(:march)}
+            aria-label={counts.map(move => move.meaning).join(", ")}
+          >
+            {counts.map(move => move.sign).join("")}
+          </li>
+        }
+      </ol>
+    </div>
+  </section>
+}
