@@ -53,4 +53,6 @@
 
 .hint { margin: 0; color: var(--muted-foreground); font-size: 0.85rem }
 
+.file-menu { --popover-width: 13rem; gap: 0; padding: 0.3rem }
+.file-menu button { justify-content: start; width: 100% }
 .shape-menu .thumbnail { width: 3.6rem; height: auto }

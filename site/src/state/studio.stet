@@ -2,6 +2,7 @@
 import storage
 import extra/sortable
 import extra/undo
+import widgets/toasts
 import ../rules/change { Beats }
 import ../rules/parade { Parade }
 import ../rules/picture { Picture }
@@ -85,4 +86,19 @@ pub fn reorder(move: sortable.Move<Int>) {
     move.apply(edit formations, formation => formation.id)
     it.formations = formations
   })
+}
+
+pub fn replace_parade(other: Parade) {
+  change(it => it = other)
+  select(other.formations[0].id)
+}
+
+task warn_of_damage {
+  run while @saved.is_unreadable
+
+  toasts.show(
+    "Your saved parade couldn't be read, so this is the sample.",
+    kind: :error,
+    duration: 0s,
+  )
 }

@@ -4,6 +4,7 @@ import widgets/tabs
 import ../state/screens { Screen }
 import ../state/studio
 import ./figures { Swatch }
+import ./file_menu { FileMenu }
 
 pub view Masthead() {
   <header class="masthead">
@@ -17,6 +18,14 @@ pub view Masthead() {
     >
       view label(screen) { {screen.label} }
     </tabs.Tabs>
+    <input
+      class="title"
+      aria-label="Section name"
+      placeholder="Name this section"
+      maxlength="60"
+      value={studio.parade.title}
+      on.change={studio.change(it => it.title = value.trim())}
+    />
     <div class="actions">
       <button
         class="ghost icon"
@@ -36,6 +45,7 @@ pub view Masthead() {
       >
         <Icon name={icons.redo_2}/>
       </button>
+      <FileMenu/>
     </div>
   </header>
 }

@@ -1,0 +1,51 @@
+import test_tabs { BrowserTab, css, open_blank_tab, wait }
+import ../helpers { open_parade, positions }
+
+with test_tabs
+
+fn pick(tab: BrowserTab, item: Str) {
+  tab.click("Parade file")
+  tab.click(item)
+}
+
+fn open_text(tab: BrowserTab, text: [u8]) {
+  tab.add_file("chosen.json", "application/json", text)
+  tab.click("Parade file")
+  tab.type(css("input[type=file]"), "chosen.json")
+  wait(100ms)
+}
+
+test "a downloaded parade opens as it was" {
+  tab = open_parade([".Y", "....Y"])
+  tab.type("Section name", "Ala 7")
+  pick(tab, "Download this parade")
+  [file] = tab.downloads() else panic("there should be one download")
+  expect file.name == "Ala 7.json"
+  pick(tab, "New blank parade")
+  expect tab.is_visible("0 dancers") and tab.value("Section name") == ""
+  open_text(tab, file.body)
+  expect positions(tab, "gold") == [(1.0, 0.0)] and tab.value("Section name") == "Ala 7"
+  expect tab.texts(css(".change")) == ["4 beats ✓ fits"]
+}
+
+test "opening another parade can be undone" {
+  tab = open_parade(["Y"])
+  pick(tab, "Open the sample")
+  expect tab.is_visible("77 dancers")
+  tab.click("Undo")
+  expect tab.is_visible("1 dancer")
+}
+
+test "a file that isn't a parade changes nothing" {
+  tab = open_parade(["Y"])
+  open_text(tab, each("", "hello", `{"title":"","formations":[]}`))
+  expect tab.is_visible("That file isn't a parade, so nothing was changed.")
+  expect tab.is_visible("1 dancer") and tab.is_disabled("Undo")
+}
+
+test "if the saved parade is damaged, the page says why it shows the sample" {
+  tab = open_blank_tab()
+  tab.store(:local, "parade", `{"title":`)
+  tab.visit("/")
+  expect tab.is_visible("Your saved parade couldn't be read, so this is the sample.")
+}
