@@ -1,8 +1,10 @@
 import widgets/tabs
 import widgets/toasts
 import widgets/tooltips
+import ./state/commands
 import ./state/screens
 import ./views/cards { Cards }
+import ./views/help { Help }
 import ./views/inspector { Inspector }
 import ./views/masthead { Masthead }
 import ./views/rhythm_fields { RhythmFields }
@@ -12,7 +14,7 @@ import ./views/toolbox { Toolbox }
 import ./views/transport { Transport }
 
 view Page() {
-  <div class="app dark">
+  <div class="app dark" on.keydown={commands.press(event)}>
     <Masthead/>
     <main>
       <tabs.Panel id="screens" class="screen">
@@ -22,6 +24,7 @@ view Page() {
         }
       </tabs.Panel>
     </main>
+    if commands.shows_help { <Help/> }
     <toasts.ToastList/>
     <tooltips.Tooltips/>
   </div>

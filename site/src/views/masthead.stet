@@ -1,6 +1,7 @@
 // The bar along the top.
 import icons { Icon }
 import widgets/tabs
+import ../state/commands
 import ../state/screens { Screen }
 import ../state/studio
 import ./figures { Swatch }
@@ -46,6 +47,9 @@ pub view Masthead() {
         <Icon name={icons.redo_2}/>
       </button>
       <FileMenu/>
+      <button class="ghost icon" aria-label="Help" data-tip="How it works" on.click={commands.set_help(true)}>
+        <Icon name={icons.circle_question_mark}/>
+      </button>
     </div>
   </header>
 }
