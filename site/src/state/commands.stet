@@ -30,7 +30,11 @@ const brushes: List<Command<Action>> = Costume.all.map(costume => Command {
   keys: "{Int(costume) + 1}",
 })
 
-pub live available = if screens.current == :avenue { on_the_avenue + brushes + anywhere } else { anywhere }
+pub live available = if screens.current == :avenue {
+  on_the_avenue + brushes + anywhere
+} else {
+  anywhere
+}
 
 pub var shows_help = false
 

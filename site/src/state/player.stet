@@ -1,5 +1,6 @@
 // Plays the show. The stage is for painting whenever there's no frame to show.
 import ../rules/frame
+import ./drums
 import ./planning
 import ./studio
 
@@ -68,8 +69,10 @@ task advance {
     // A hidden tab gets no frames, so a long gap counts as a short one.
     beats = min(now - last_frame, 250.0) * F64(studio.parade.tempo) / 60_000.0
     last_frame = now
-    next = (@time else return) + beats
-    if next >= F64(@total_beats) { return seek(F64(@total_beats)) }
+    before = @time else return
+    next = min(before + beats, F64(@total_beats))
+    drums.play(before, next, studio.parade.tempo)
+    if next == F64(@total_beats) { return seek(next) }
     @time = next
   }
 }

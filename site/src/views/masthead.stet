@@ -47,7 +47,12 @@ pub view Masthead() {
         <Icon name={icons.redo_2}/>
       </button>
       <FileMenu/>
-      <button class="ghost icon" aria-label="Help" data-tip="How it works" on.click={commands.set_help(true)}>
+      <button
+        class="ghost icon"
+        aria-label="Help"
+        data-tip="How it works"
+        on.click={commands.set_help(true)}
+      >
         <Icon name={icons.circle_question_mark}/>
       </button>
     </div>

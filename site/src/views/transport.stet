@@ -1,6 +1,7 @@
 // The controls for playing the show.
 import icons { Icon }
 import ../rules/parade { Tempo }
+import ../state/drums
 import ../state/planning
 import ../state/player
 import ../state/studio
@@ -26,6 +27,9 @@ pub view Transport() {
     if player.can_play { <Scrubber/> } else { <p class="hint">{why_not()}</p> }
     <button class="ghost" aria-pressed={player.shows_routes} on.click={player.toggle_routes()}>
       <Icon name={icons.route}/>"Routes"
+    </button>
+    <button class="ghost" aria-pressed={drums.is_on} on.click={drums.toggle()}>
+      <Icon name={icons.drum}/>"Drums"
     </button>
     <label class="tempo">
       <input

@@ -91,3 +91,13 @@ test "routes are drawn for everyone, or for the dancer who's followed" {
   expect tab.is_visible("Following dancer 2, in green")
   expect tab.attribute(css(".followed-route"), "d") == "M0 2L0 3L0 3"
 }
+
+test "the show plays through with the drums on" {
+  tab = open_parade(["Y", ".Y"])
+  tab.click("Drums")
+  tab.set_frame_rate(10)
+  tab.click("Play")
+  wait(2500ms)
+  expect tab.attribute("Drums", "aria-pressed") == "true"
+  expect tab.is_visible("Play") and positions(tab, "gold") == [(1.0, 0.0)]
+}
