@@ -56,3 +56,15 @@
 .file-menu { --popover-width: 13rem; gap: 0; padding: 0.3rem }
 .file-menu button { justify-content: start; width: 100% }
 .shape-menu .thumbnail { width: 3.6rem; height: auto }
+
+/* On a narrow or low screen, the parts go one below another and the whole page scrolls. */
+@media screen and ((width < 52rem) or (height < 32rem)) {
+  .app, .screen, .workshop { display: block; height: auto; overflow: visible }
+  .theater { grid-template-rows: min(72vw, 80dvh) auto }
+  .sidebar { border: 0 }
+}
+
+/* Small enough for four cards of a short parade to share a sheet. */
+@media print {
+  :root { font-size: 13px }
+}

@@ -35,3 +35,20 @@ test "the help opens and closes" {
   tab.press("escape")
   expect not tab.is_visible("Paint gold")
 }
+
+test "both screens fit a phone" {
+  tab = open_parade(["Y", ".Y", "..Y", "...Y"])
+  tab.resize(360, 740)
+  expect not tab.overflows_horizontally(css("html"))
+  tab.click("Cards")
+  expect not tab.overflows_horizontally(css("html"))
+}
+
+test "on paper, the cards screen has only the cards" {
+  tab = open_parade(["Y", ".Y"])
+  tab.click("Cards")
+  expect tab.is_visible("Print 1 card") and tab.is_visible("Avenue")
+  tab.set_printing(true)
+  expect not tab.is_visible("Print 1 card") and not tab.is_visible("Avenue")
+  expect tab.is_visible("No. 1 · Gold")
+}

@@ -1,14 +1,24 @@
-// The pace and the march, which hold for the whole parade.
-import ../rules/rhythm { MarchGap, Pace }
+// The pace, the march and the tempo, which hold for the whole parade.
+import ../rules/rhythm { MarchGap }
+import ../state/planning
+import ../state/player
 import ../state/studio
 
 const march_gaps: List<MarchGap> = [2, 4, 8]
 
 pub view RhythmFields() {
   live rhythm = studio.parade.rhythm
+  live advance = planning.show.advance_before(planning.show.changes.size)
 
   <section aria-labelledby="rhythm-heading">
-    <h2 id="rhythm-heading">"Rhythm"</h2>
+    <h2 id="rhythm-heading">
+      "Rhythm"
+      if player.can_play {
+        <small class="length">
+          "{player.total_beats.with_noun("beat", "beats")}, {@advance.with_noun("cell", "cells")} forward"
+        </small>
+      }
+    </h2>
     <div class="fields">
       <label>
         "Pace, at most"
@@ -27,7 +37,15 @@ pub view RhythmFields() {
           for gap in march_gaps { <option value="{gap}">"every {gap} beats"</option> }
         </select>
       </label>
+      <p class="hint">"The marching step counts toward the pace."</p>
+      <label class="tempo">
+        "Tempo"
+        <input
+          inputmode="numeric"
+          value={studio.parade.tempo}
+          on.change={studio.change(it => it.tempo = value)}
+        />
+      </label>
     </div>
-    <p class="hint">"The marching step counts toward the pace."</p>
   </section>
 }

@@ -4,7 +4,8 @@
   align-items: center;
   gap: 1rem;
   padding: 0.7rem 1rem;
-  overflow-x: auto;
+  overflow: auto hidden;
+  scroll-padding-inline: 6rem 7.5rem;
   border-top: 1px solid var(--border);
 }
 
@@ -23,4 +24,20 @@
 .change small { color: inherit; font-size: 0.75rem; white-space: nowrap }
 .arrow { height: 0.6rem; margin: 0 0.3rem; background: currentColor; clip-path: polygon(0 40%, 86% 40%, 86% 0, 100% 50%, 86% 100%, 86% 60%, 0 60%) }
 
-.add { flex: none; flex-direction: column; height: 7rem; border: 2px dashed var(--border); background: none }
+/* The button stays in reach when the row scrolls, and its shadow hides what passes under it. */
+.add {
+  position: sticky;
+  right: 0;
+  z-index: 2;
+  flex: none;
+  flex-direction: column;
+  width: 5.6rem;
+  height: 7.2rem;
+  padding: 0;
+  border: 2px dashed var(--border);
+  background: var(--background);
+  box-shadow: 0.5rem 0 0 0.8rem var(--background);
+  font-size: 0.85rem;
+  line-height: 1.2;
+  white-space: normal;
+}

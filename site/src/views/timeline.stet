@@ -25,6 +25,17 @@ live entries = List.filled_by(studio.parade.formations.size, index => {
 })
 
 pub view Timeline() {
+  var has_appeared = false
+  live selected_id = studio.formation.id
+
+  // The row may be longer than the window. The page itself shouldn't scroll as it opens.
+  task reveal_selected {
+    restart on @selected_id
+
+    if @has_appeared { Window.scroll_into_view("formation-{@selected_id}") }
+    @has_appeared = true
+  }
+
   <section class="timeline" aria-label="Running order">
     <Sortable
       items={@entries}
@@ -41,7 +52,7 @@ pub view Timeline() {
       disabled={@entries.size == max_formations}
       on.click={studio.add_formation()}
     >
-      <Icon name={icons.plus}/>"Add formation"
+      <Icon name={icons.plus}/><span>"Add formation"</span>
     </button>
   </section>
 }
@@ -60,6 +71,7 @@ view Tile(entry: Entry) {
     </button>
   }
   <button
+    id="formation-{entry.id}"
     class="plain tile"
     aria-current={entry.id == studio.formation.id}
     on.click={open(entry.id)}

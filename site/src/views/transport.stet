@@ -1,6 +1,5 @@
 // The controls for playing the show.
 import icons { Icon }
-import ../rules/parade { Tempo }
 import ../state/drums
 import ../state/planning
 import ../state/player
@@ -25,38 +24,33 @@ pub view Transport() {
       <Icon name={icons.skip_back}/>
     </button>
     if player.can_play { <Scrubber/> } else { <p class="hint">{why_not()}</p> }
-    <button class="ghost" aria-pressed={player.shows_routes} on.click={player.toggle_routes()}>
-      <Icon name={icons.route}/>"Routes"
+    <button
+      class="ghost"
+      aria-label="Routes"
+      aria-pressed={player.shows_routes}
+      on.click={player.toggle_routes()}
+    >
+      <Icon name={icons.route}/><span class="wide-only">"Routes"</span>
     </button>
-    <button class="ghost" aria-pressed={drums.is_on} on.click={drums.toggle()}>
-      <Icon name={icons.drum}/>"Drums"
+    <button class="ghost" aria-label="Drums" aria-pressed={drums.is_on} on.click={drums.toggle()}>
+      <Icon name={icons.drum}/><span class="wide-only">"Drums"</span>
     </button>
-    <label class="tempo">
-      <input
-        aria-label="Tempo"
-        inputmode="numeric"
-        value={studio.parade.tempo}
-        on.change={set_tempo(value)}
-      />
-      "bpm"
-    </label>
   </div>
 }
-
-fn set_tempo(tempo: Tempo) { studio.change(it => it.tempo = tempo) }
 
 fn why_not() -> Str {
   if planning.show.cast.is_empty() { return "Paint some dancers in the first formation." }
   match planning.verdicts.first() {
-    none => "Add a second formation, and then there's a change to play."
+    none => "Add a second formation to play a change."
     some(:planning) => "Planning the first change…"
-    else => "The first change has no plan, so there's nothing to play."
+    else => "The first change can't be played yet."
   }
 }
 
-// The slider moves a count at a time, over a bar with a segment for each change.
+// The slider moves a count at a time. It's invisible, over a bar with a segment for each change.
 view Scrubber() {
   live pace = studio.parade.rhythm.pace
+  live percent = (player.time else 0.0) * 100.0 / F64(max(player.total_beats, 1))
   live count =
     ((player.time else 0.0) * F64(@pace)).round().to_int_clamped(0, player.total_beats * @pace)
 
@@ -68,6 +62,7 @@ view Scrubber() {
           <span class="overrun" style.flex-grow="{change.beats() - change.allowed}"></span>
         }
       }
+      <i class="playhead" style.left="{@percent}%"></i>
     </div>
     <input
       type="range"
@@ -79,7 +74,4 @@ view Scrubber() {
       on.input={player.seek(F64(value) / F64(@pace))}
     />
   </div>
-  <p class="length">
-    "{player.total_beats.with_noun("beat", "beats")}, {planning.show.advance_before(planning.show.changes.size).with_noun("cell", "cells")} forward"
-  </p>
 }

@@ -68,7 +68,7 @@ test "the show stops before mismatched counts, and says so" {
 
 test "with nothing to play, the page says what's missing" {
   expect open_parade(["", ""]).is_visible("Paint some dancers in the first formation.")
-  expect open_parade(["Y"]).is_visible("Add a second formation, and then there's a change to play.")
+  expect open_parade(["Y"]).is_visible("Add a second formation to play a change.")
   expect open_parade(["Y", "G"]).is_disabled("Play")
 }
 
