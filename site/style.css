@@ -64,7 +64,11 @@
   .sidebar { border: 0 }
 }
 
-/* Small enough for four cards of a short parade to share a sheet. */
 @media print {
+  /* This is small enough for four cards of a short parade to share a sheet. */
   :root { font-size: 13px }
+
+  /* The avenue is printed as its formation alone. */
+  .workshop { display: block }
+  .workshop .sidebar, .workshop .timeline, .workshop .transport { display: none !important }
 }

@@ -52,3 +52,8 @@ test "on paper, the cards screen has only the cards" {
   expect not tab.is_visible("Print 1 card") and not tab.is_visible("Avenue")
   expect tab.is_visible("No. 1 · Gold")
 }
+
+test "random use breaks nothing" {
+  set_time_limit(180s)
+  open_parade(["YG/.B", "..G/B.Y", "Y/G/........B"]).run_random_steps(120)
+}

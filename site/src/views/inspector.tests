@@ -54,3 +54,25 @@ test "mismatched counts are reported on both sides, until they're painted right"
   wait(100ms)
   expect tab.texts(css(".report")) == ["Accepted. Everyone keeps their place and marches on."]
 }
+
+// Every cell is taken, by a block of one costume behind a block of another.
+fn full_section(behind: Str, in_front: Str) -> Text {
+  List.filled(13, behind.repeat(10) + "W" + in_front.repeat(10)).join("/")
+}
+
+test "a change that's too crowded to plan is reported, and can't be played" {
+  set_time_limit(180s)
+  tab = open_parade([full_section("Y", "G"), full_section("G", "Y")])
+  select(tab, "Formation 2")
+  expect tab.is_visible("Planning everyone's steps…")
+  wait(5s)
+  expect tab.texts(css(".report b")) == ["No route found."] and tab.is_disabled("Play")
+}
+
+test "an edit that's made while the planner is busy is planned in its place" {
+  set_time_limit(120s)
+  tab = open_parade([full_section("Y", "G"), full_section("G", "Y")])
+  tab.click("Add formation")
+  wait(100ms)
+  expect tab.texts(css(".change small")) == ["✓ fits", "planning…"]
+}

@@ -33,7 +33,7 @@
   flex-direction: column;
   width: 5.6rem;
   height: 7.2rem;
-  padding: 0;
+  padding: 0 0.5rem;
   border: 2px dashed var(--border);
   background: var(--background);
   box-shadow: 0.5rem 0 0 0.8rem var(--background);
