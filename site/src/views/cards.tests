@@ -72,3 +72,11 @@ test "the cards follow a change that's made in another tab" {
   wait(1s)
   expect tab.is_visible("No cards yet")
 }
+
+test "a card's map shows the formation to make, and marks the dancer's place in it" {
+  tab = open_cards(["YG", "/.Y.G"])
+  expect tab.attribute(css("article:first-child .others"), "d") == "M1 1h0M3 1h0"
+  for axis in ["cx", "cy"] {
+    expect tab.attribute(css("article:first-child section circle"), axis) == "1"
+  }
+}

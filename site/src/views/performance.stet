@@ -8,7 +8,7 @@ import ./figures { Dancer, line_through }
 pub view Performance(frame: Frame) {
   live routes = planning.show.changes[frame.change_index].plan.routes
 
-  <g transform="translate({frame.lead.to_fixed(3)} 0)">
+  <g class="section-grid" transform="translate({frame.lead.to_fixed(3)} 0)">
     if player.shows_routes { <Routes routes={@routes}/> }
     if player.followed is some(dancer) and @routes.get(dancer) is some(route) {
       <path class="followed-route" d={line_through(route.cells)}/>

@@ -51,3 +51,10 @@ test "reordering the formations plans the changes again" {
   wait(1s)
   expect tab.texts(css(".change small")) == ["✓ fits", "✓ fits"]
 }
+
+test "each thumbnail shows its own formation" {
+  tab = open_parade(["YG", "/G.Y"])
+  expect tab.attribute(css("#formation-1 .costume-gold"), "d") == "M0 0h0"
+  expect tab.attribute(css("#formation-2 .costume-gold"), "d") == "M2 1h0"
+  expect tab.attribute(css("#formation-2 .costume-green"), "d") == "M0 1h0"
+}

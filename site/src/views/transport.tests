@@ -101,3 +101,23 @@ test "the show plays through with the drums on" {
   expect tab.attribute("Drums", "aria-pressed") == "true"
   expect tab.is_visible("Play") and positions(tab, "gold") == [(1.0, 0.0)]
 }
+
+test "the routes are those of the change at hand, and stay under the dancers as they march" {
+  tab = open_parade(["Y", "..Y", "/..Y"])
+  select(tab, "Formation 3")
+  tab.click("Routes")
+  expect tab.attribute(css(".routes path"), "d") == "M2 0L2 1"
+  select(tab, "Formation 1")
+  tab.type("Place in the show", "5")
+  expect tab.attribute(css(".routes path"), "d") == "M2 0L2 1"
+  expect positions(tab, "gold") == [(2.75, 0.0)]
+  expect translation(tab, ".section-grid") == (0.75, 0.0)
+}
+
+test "at a quicker pace, the slider still moves a count at a time" {
+  tab = open_parade(["Y", "....Y"])
+  tab.type("Pace, at most", "3 steps a beat")
+  tab.type("Place in the show", "3")
+  expect on_avenue(tab) == "3.0, 0.0"
+  expect tab.texts(css(".now")) == ["Formation 1 → Formation 2 Beat 1 of 4"]
+}
