@@ -5,14 +5,14 @@ import random
 import ../rules/grid { Cell, CellIndex }
 import ../rules/picture { Picture }
 import ../rules/plan { Plan, Route }
+import ../rules/rhythm { Steps, max_steps }
 import ./matching { Trip }
 import ./routing
 import ./traffic { Track, Traffic, Walker }
 
-// The search gives up when the change is this long, or when it has routed this many steps in all.
-// Neither depends on a clock, and the dice are seeded, so the same two pictures always get the same
-// answer.
-pub const max_steps = 60
+// The search gives up when the change has `max_steps`, or when it has routed this many steps in
+// all. Neither depends on a clock, and the dice are seeded, so the same two pictures always get the
+// same answer.
 const max_work = 3_000_000
 
 // How many rounds may pass with no fewer collisions, before a step is added.
@@ -118,13 +118,15 @@ fn Search.reroute(edit self, i: Int, collision_price: i32) {
 }
 
 fn Search.add_step(edit self) {
+  proved require @traffic.steps < max_steps
+
   for edit walker in @walkers { walker.track.push(walker.track[@traffic.steps]) }
   @forget_quarrels(@traffic.steps + 1)
   @fewest_colliding = @walkers.size
   @idle_rounds = 0
 }
 
-fn Search.forget_quarrels(edit self, steps: Size) {
+fn Search.forget_quarrels(edit self, steps: Steps) {
   for edit walker in @walkers { walker.weight = 1 }
   @traffic = Traffic(steps, @walkers)
 }

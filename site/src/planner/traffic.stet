@@ -1,6 +1,7 @@
 // Keeps who is where after each step, so that the planner can price a move by whom it would hit.
 import ../rules/costume { Costume }
 import ../rules/grid { CellIndex, cell_count }
+import ../rules/rhythm { Steps }
 
 // A dancer's cell before the first step, and then after each.
 pub type Track = List<CellIndex>
@@ -10,7 +11,7 @@ pub type Track = List<CellIndex>
 pub data Walker { costume: Costume, track: Track, weight: i32 = 1 }
 
 pub type Traffic {
-  pub readonly steps: Size,
+  pub readonly steps: Steps,
   // The weight that stands in each cell after each step.
   standing: List<i32>,
   // The weight that leaves each cell in each step, by each of the ways out.
@@ -22,7 +23,7 @@ pub type Traffic {
 // Waiting counts as a way out.
 const way_count = 5
 
-pub fn Traffic.new(steps: Size, walkers: [Walker]) -> Traffic {
+pub fn Traffic.new(steps: Steps, walkers: [Walker]) -> Traffic {
   slots = (steps + 1) * cell_count
   var traffic = Traffic {
     steps,

@@ -2,7 +2,6 @@
 import ./plan { Plan }
 import ./rhythm { Rhythm }
 
-// The longest plan takes 120 beats at the slowest rhythm, so every plan can be given enough.
 pub const max_beats = 128
 
 pub type Beats = Int where 1 <= it <= max_beats, "Give a change from 1 to 128 beats."
@@ -13,12 +12,17 @@ pub data Spot { x: Int, y: Int }
 // `allowed` is what the director gave it.
 pub data Change { plan: Plan, rhythm: Rhythm, allowed: Beats }
 
-pub fn Change.needed(self) -> Int { @rhythm.beats_for(@plan.steps) }
+pub fn Change.needed(self) -> Int {
+  // Every plan can be given enough beats, at every rhythm.
+  claim 0 <= result <= max_beats
+
+  @rhythm.beats_for(@plan.steps)
+}
 
 pub fn Change.is_accepted(self) -> Bool { @needed() <= @allowed }
 
 // A change that has too few beats runs over. Nobody is hurried or moved by magic.
-pub fn Change.beats(self) -> Int { max(@allowed, @needed()) }
+pub fn Change.beats(self) -> Beats { max(@allowed, @needed()) }
 
 pub fn Change.counts(self) -> Size { @beats() * @rhythm.pace }
 
@@ -69,4 +73,13 @@ pub proof fn arrives(change: Change, dancer: Size) {
   claim change.spot(dancer, change.counts()).y == end.y
   claim change.advance() >= 1
   claim change.is_accepted() == (change.counts() == change.allowed * change.rhythm.pace)
+}
+
+// From the beat that a change says it needs, everyone is in their place and only marches.
+pub proof fn is_in_place_when_it_says(change: Change, dancer: Size, count: Size) {
+  require dancer < change.plan.routes.size
+  require change.needed() * change.rhythm.pace <= count <= change.counts()
+
+  spec end = change.plan.routes[dancer].end().cell
+  claim change.spot(dancer, count) == Spot { x: end.x + change.rhythm.marched(count), y: end.y }
 }

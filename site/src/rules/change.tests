@@ -27,4 +27,4 @@ test "a change that's a beat short isn't accepted, and runs over" {
   expect not short.is_accepted() and short.beats() == 3
 }
 
-expect Rhythm { pace: 1, march_gap: 2 }.beats_for(search.max_steps) <= max_beats
+expect Rhythm { pace: 1, march_gap: 2 }.beats_for(rhythm.max_steps) <= max_beats

@@ -1,5 +1,5 @@
 // Judges each change of a parade, and joins up as many as can be played.
-import ./change { Change }
+import ./change { Beats, Change }
 import ./costume { Costume }
 import ./headcount { Mismatch }
 import ./parade { Parade }
@@ -15,10 +15,19 @@ pub type Answers = Map<Link, Plan?>
 
 pub type Verdict =
   | accepted(needed: Int)
-  | late(needed: Int)
+  | late(needed: Beats)
   | mismatched(List<Mismatch>)
   | planning
   | stuck
+
+// The beats that a verdict asks for, which it does only if there's a plan.
+spec fn Verdict.needed(self) -> Int? {
+  match self {
+    :accepted(needed) => needed
+    :late(needed) => needed
+    else => none
+  }
+}
 
 // Change 0 leads from the first formation to the second.
 fn link_at(parade: Parade, index: Size) -> Link {
@@ -48,9 +57,9 @@ pub fn judge(parade: Parade, index: Size, answers: Answers) -> Verdict {
   claim if result is :late(needed) { after.beats < needed }
 
   // Either way, the beats that it asks for are just enough for the planner's steps.
-  claim if result is :accepted(needed) | :late(needed) {
+  claim if result is :accepted(_) | :late(_) {
     answers.get(link_at(parade, index)) is some(some(plan))
-      and needed == parade.rhythm.beats_for(plan.steps)
+      and result.needed() == parade.rhythm.beats_for(plan.steps)
   }
 
   link = link_at(parade, index)
@@ -71,4 +80,17 @@ pub fn playable_show(parade: Parade, answers: Answers) -> Show {
   }
 
   show
+}
+
+// A change that's given the beats that it asks for is accepted, whatever else has been edited.
+pub proof fn is_accepted_once_given(parade: Parade, edited: Parade, index: Size, answers: Answers) {
+  require index + 1 < parade.formations.size and index + 1 < edited.formations.size
+  require edited.rhythm == parade.rhythm
+  require edited.formations[index].picture == parade.formations[index].picture
+  require edited.formations[index + 1].picture == parade.formations[index + 1].picture
+
+  claim if judge(parade, index, answers) is :late(needed) {
+    (judge(edited, index, answers) == :accepted(needed))
+      == (edited.formations[index + 1].beats >= needed)
+  }
 }

@@ -29,7 +29,10 @@ pub proof fn marches_steadily(rhythm: Rhythm, count: Size) {
   claim rhythm.marched(count + rhythm.march_gap * rhythm.pace) == rhythm.marched(count) + 1
 }
 
-pub type Steps = Int where 0 <= it <= 1000
+// No plan is longer than this, so a change can always be given enough beats for its plan.
+pub const max_steps = 60
+
+pub type Steps = Int where 0 <= it <= max_steps
 
 // The fewest beats that have room for this many steps.
 pub fn Rhythm.beats_for(self, steps: Steps) -> Int {

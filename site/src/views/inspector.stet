@@ -1,6 +1,6 @@
 // The selected formation's name, and the change that leads to it.
 import icons { Icon }
-import ../rules/change { Beats, max_beats }
+import ../rules/change { max_beats }
 import ../rules/headcount { Mismatch }
 import ../rules/rehearsal { Verdict }
 import ../state/planning
@@ -88,9 +88,7 @@ view Report(verdict: Verdict) {
       <p>
         <b>"Needs more time."</b>" At this pace it takes {needed} beats, and it has {@allowed}."
       </p>
-      <button class="small" on.click={studio.set_beats(Beats(needed))}>
-        "Give it {needed} beats"
-      </button>
+      <button class="small" on.click={studio.set_beats(needed)}>"Give it {needed} beats"</button>
     }
     :mismatched(mismatches) => <Mismatches index={studio.index - 1} mismatches={mismatches}/>
     :planning => <p>"Planning everyone's steps…"</p>

@@ -16,6 +16,14 @@ test "a change that needs more time is accepted with the beats that it asks for,
   expect tab.texts(css(".change")) == ["5 beats needs 6"]
 }
 
+test "the longest walk at the slowest rhythm can be given its beats" {
+  tab = open_parade(["Y", "/".repeat(12) + ".".repeat(20) + "Y"])
+  tab.type("March forward", "every 2 beats")
+  select(tab, "Formation 2")
+  tab.click("Give it 64 beats")
+  expect tab.texts(css(".report")) == ["Accepted. Everyone is in place after 64 of 64 beats."]
+}
+
 test "the pace and the march set how many beats are needed" {
   tab = open_parade(["Y", "............Y"])
   expect tab.texts(css(".change small")) == ["needs 16"]
