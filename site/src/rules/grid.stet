@@ -14,7 +14,11 @@ pub data Cell { x: Column, y: Lane }
 // Returns none for a place that's outside the section.
 pub fn cell_at(x: Int, y: Int) -> Cell? { Cell { x: try Column.of(x), y: try Lane.of(y) } }
 
-pub fn Cell.from_index(index: CellIndex) -> Cell { Cell { x: index % length, y: index / length } }
+pub fn Cell.from_index(index: CellIndex) -> Cell {
+  claim result.index() == index
+
+  Cell { x: index % length, y: index / length }
+}
 
 pub fn Cell.index(self) -> CellIndex { @y * length + @x }
 

@@ -30,8 +30,44 @@ pub fn Picture.count(self, costume: Costume) -> Int { @cells.count(worn => worn 
 
 pub fn Picture.dancer_count(self) -> Int { @cells.count(worn => worn is not none) }
 
+// Whether these places are just the picture's: each in the right costume, and none left out.
+pub spec fn fills(places: [Place], picture: Picture) -> Bool {
+  (every place in places { picture.at(place.cell) == place.costume }) and every cell: Cell {
+    picture.at(cell) is none or any place in places { place.cell == cell }
+  }
+}
+
+// Whether these places are just the picture's, with nobody listed twice.
+pub spec fn is_roster(places: [Place], picture: Picture) -> Bool {
+  fills(places, picture) and places.all_distinct(place => place.cell)
+}
+
+// A roster has as many dancers in each costume as the picture is said to have.
+pub proof fn counts_agree(places: [Place], picture: Picture, costume: Costume) {
+  require is_roster(places, picture)
+  claim places.count(place => place.costume == costume) == picture.count(costume)
+
+  // Take the last dancer out of both, until nobody is left.
+  if places.last() is some(last) {
+    spec rest = without(picture, last.cell)
+    counts_agree(places[..places.size - 1], rest, costume)
+  } else {
+    prove places.size == 0
+    prove every cell: Cell { picture.at(cell) is none }
+    prove every index, worn in picture.cells { worn is none } by {
+      prove picture.at(Cell.from_index(index)) is none
+    }
+  }
+}
+
+spec fn without(picture: Picture, cell: Cell) -> Picture {
+  Picture { cells: picture.cells.with_item_at(cell.index(), none) }
+}
+
 // Lists everyone in the picture, lane by lane.
 pub fn Picture.places(self) -> List<Place> {
+  claim is_roster(result, self)
+
   var places = List<Place>()
   for index, worn in @cells {
     if worn is some(costume) { places.push(Place { cell: Cell.from_index(index), costume }) }

@@ -2,7 +2,7 @@
 // planner only proposes routes, and they become a Plan here or not at all.
 import ./costume { Costume }
 import ./grid { Cell }
-import ./picture { Picture, Place }
+import ./picture { Picture, Place, fills }
 import ./rhythm { Steps }
 
 // Where a dancer stands before the first step, and then after each. A repeated cell is a wait.
@@ -11,13 +11,6 @@ pub data Route { costume: Costume, cells: List<Cell> } where cells.size > 0
 pub fn Route.start(self) -> Place { Place { cell: @cells[0], costume: @costume } }
 
 pub fn Route.end(self) -> Place { Place { cell: @cells[@cells.size - 1], costume: @costume } }
-
-// Whether these places are just the picture's: each in the right costume, and none left out.
-pub spec fn fills(places: [Place], picture: Picture) -> Bool {
-  (every place in places { picture.at(place.cell) == place.costume }) and every cell: Cell {
-    picture.at(cell) is none or any place in places { place.cell == cell }
-  }
-}
 
 pub spec fn walks(route: Route, steps: Int) -> Bool {
   route.cells.size == steps + 1
@@ -66,6 +59,14 @@ pub fn Plan.checked(from: Picture, to: Picture, steps: Steps, routes: [Route]) -
   }
 
   Plan { from, to, steps, routes }
+}
+
+// Nobody changes costume, appears or vanishes, so no plan joins pictures whose counts differ.
+pub proof fn keeps_the_counts(plan: Plan, costume: Costume) {
+  claim plan.from.count(costume) == plan.to.count(costume)
+
+  picture.counts_agree(plan.routes.map(route => route.start()), plan.from, costume)
+  picture.counts_agree(plan.routes.map(route => route.end()), plan.to, costume)
 }
 
 fn is_roll_call(places: [Place], picture: Picture) -> Bool {

@@ -1,11 +1,17 @@
 // A show is a run of changes that follows each dancer through all of them. A dancer is an index,
 // which is the same in `cast` and in the routes of every change.
 import ./change { Beats, Change }
-import ./picture { Picture, Place }
+import ./picture { Picture, Place, is_roster }
 import ./plan { Plan, Route }
 import ./rhythm { Rhythm }
 
-pub type Show { pub readonly cast: List<Place>, pub readonly changes: List<Change> }
+pub type Show {
+  pub readonly opening: Picture,
+  pub readonly cast: List<Place>,
+  pub readonly changes: List<Change>,
+}
+  // The cast is exactly the dancers of the first picture.
+  claim is_roster(@cast, @opening)
   // Nobody appears, vanishes or changes costume.
   claim every change in @changes {
     change.plan.routes.size == @cast.size
@@ -20,9 +26,17 @@ pub type Show { pub readonly cast: List<Place>, pub readonly changes: List<Chang
   }
 
 // Dancers are numbered by costume, and then from the front left.
+spec fn comes_before(a: Place, b: Place) -> Bool {
+  if a.costume != b.costume { return Int(a.costume) < Int(b.costume) }
+  a.cell.x > b.cell.x or (a.cell.x == b.cell.x and a.cell.y < b.cell.y)
+}
+
 pub fn Show.new(opening: Picture) -> Show {
+  claim result.opening == opening and result.changes.is_empty()
+  claim every i in 1..result.cast.size { comes_before(result.cast[i - 1], result.cast[i]) }
+
   cast = opening.places().sorted_by(place => (Int(place.costume), -place.cell.x, place.cell.y))
-  Show { cast, changes: [] }
+  Show { opening, cast, changes: [] }
 }
 
 fn Show.last_places(self) -> List<Place> {
@@ -32,7 +46,7 @@ fn Show.last_places(self) -> List<Place> {
 
 // The plan has to start from the picture that the show has reached.
 pub fn Show.extend(edit self, plan: Plan, rhythm: Rhythm, allowed: Beats) {
-  claim @cast == old @cast and @changes.size == (old @changes).size + 1
+  claim @opening == old @opening and @cast == old @cast and @changes.size == (old @changes).size + 1
   claim @changes[..@changes.size - 1] == old @changes
   claim @changes.last() is some(added)
     and added.plan.from == plan.from

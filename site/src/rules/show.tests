@@ -19,6 +19,11 @@ test "dancers are numbered by costume, and then from the front left" {
   expect show_of(["GY/YY"]).cast.map(place => place.cell.label()) == ["A20", "B20", "B21", "A21"]
 }
 
+test "every costume's dancers are in the cast" {
+  expect show_of(["RPW/BGY"]).cast.map(place => "{place.costume.name} {place.cell.label()}")
+    == ["gold B19", "green B20", "blue B21", "white A19", "pink A20", "red A21"]
+}
+
 test "a dancer keeps their number from one change to the next" {
   show = show_of(["Y.....Y", "Y/......Y", "/Y/......Y"])
   expect show.changes.map(change => change.plan.routes[0].end().cell.label()) == ["B15", "C15"]
