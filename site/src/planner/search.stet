@@ -21,8 +21,8 @@ const patience = 50
 pub type Progress = searching | found(Plan) | stuck
 
 pub type Search {
-  from: Picture,
-  to: Picture,
+  pub readonly from: Picture,
+  pub readonly to: Picture,
   walkers: List<Walker>,
   traffic: Traffic,
   fewest_colliding: Int,
@@ -34,6 +34,8 @@ pub type Search {
 
 // The pictures' counts have to match.
 pub fn Search.new(from: Picture, to: Picture) -> Search {
+  claim result.from == from and result.to == to
+
   trips = matching.match_dancers(from, to)
   steps = trips.map(trip => trip.start.cell.distance(trip.goal)).max() else 0
   walkers =
@@ -58,6 +60,9 @@ fn straight_track(trip: Trip, steps: Size) -> Track {
 
 // Does one round, so that a page can draw between rounds.
 pub fn Search.advance(edit self) -> Progress {
+  claim @from == old @from and @to == old @to
+  claim if result is :found(plan) { plan.from == @from and plan.to == @to }
+
   colliding = @walkers.count(walker => @traffic.collides(walker))
   if colliding == 0 { return :found(@finish()) }
   if @work > max_work { return :stuck }

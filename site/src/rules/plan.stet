@@ -2,7 +2,7 @@
 // planner only proposes routes, and they become a Plan here or not at all.
 import ./costume { Costume }
 import ./grid { Cell }
-import ./picture { Picture, Place, fills }
+import ./picture { Picture, Place, fills, is_roster }
 import ./rhythm { Steps }
 
 // Where a dancer stands before the first step, and then after each. A repeated cell is a wait.
@@ -67,6 +67,22 @@ pub proof fn keeps_the_counts(plan: Plan, costume: Costume) {
 
   picture.counts_agree(plan.routes.map(route => route.start()), plan.from, costume)
   picture.counts_agree(plan.routes.map(route => route.end()), plan.to, costume)
+}
+
+// A plan's routes are just as safe in another order.
+pub proof fn is_safe_reordered(plan: Plan, routes: [Route]) {
+  require every route in routes { plan.routes.has(route) }
+  require is_roster(routes.map(route => route.start()), plan.from)
+  claim is_safe(plan.from, plan.to, plan.steps, routes)
+
+  // Only one route starts in each cell, so none has been left out.
+  prove every route in plan.routes { routes.has(route) } by {
+    prove plan.from.at(route.start().cell) is not none
+    prove any other in routes { other.start().cell == route.start().cell }
+  }
+
+  prove fills(routes.map(route => route.end()), plan.to)
+  prove every route in routes { walks(route, plan.steps) }
 }
 
 fn is_roll_call(places: [Place], picture: Picture) -> Bool {

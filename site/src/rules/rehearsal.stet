@@ -1,17 +1,10 @@
 // Judges each change of a parade, and joins up as many as can be played.
+import ./answers { Answers, Link }
 import ./change { Beats, Change }
 import ./costume { Costume }
 import ./headcount { Mismatch }
 import ./parade { Parade }
-import ./picture { Picture }
-import ./plan { Plan }
 import ./show { Show }
-
-// Two pictures that follow each other.
-pub data Link { from: Picture, to: Picture }
-
-// What the planner made of each link. It's none where the planner got stuck.
-pub type Answers = Map<Link, Plan?>
 
 pub type Verdict =
   | accepted(needed: Int)
@@ -58,14 +51,14 @@ pub fn judge(parade: Parade, index: Size, answers: Answers) -> Verdict {
 
   // Either way, the beats that it asks for are just enough for the planner's steps.
   claim if result is :accepted(_) | :late(_) {
-    answers.get(link_at(parade, index)) is some(some(plan))
+    answers.known.get(link_at(parade, index)) is some(some(plan))
       and result.needed() == parade.rhythm.beats_for(plan.steps)
   }
 
   link = link_at(parade, index)
   mismatches = headcount.mismatches(link.from, link.to)
   if not mismatches.is_empty() { return :mismatched(mismatches) }
-  answer = answers.get(link) else return :planning
+  answer = answers.known.get(link) else return :planning
   plan = answer else return :stuck
   change = Change { plan, rhythm: parade.rhythm, allowed: parade.formations[index + 1].beats }
   if change.is_accepted() { :accepted(change.needed()) } else { :late(change.needed()) }
@@ -75,7 +68,7 @@ pub fn judge(parade: Parade, index: Size, answers: Answers) -> Verdict {
 pub fn playable_show(parade: Parade, answers: Answers) -> Show {
   var show = Show(parade.formations[0].picture)
   for index in 0..parade.formations.size - 1 {
-    some(some(plan)) = answers.get(link_at(parade, index)) else break
+    some(some(plan)) = answers.known.get(link_at(parade, index)) else break
     show.extend(plan, parade.rhythm, parade.formations[index + 1].beats)
   }
 

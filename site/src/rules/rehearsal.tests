@@ -1,8 +1,10 @@
 import ../planner/search { planned }
 import ./helpers { parade_of }
 
-fn answers_for(parade: Parade) -> Answers {
-  Map.of(matching_links(parade), link => (link, some(planned(link.from, link.to))))
+pub fn answers_for(parade: Parade) -> Answers {
+  var answers = Answers()
+  for link in matching_links(parade) { answers.record(link, planned(link.from, link.to)) }
+  answers
 }
 
 test "each change is judged by itself, and the show stops at a mismatch" {
@@ -20,7 +22,7 @@ test "each change is judged by itself, and the show stops at a mismatch" {
 test "a change that has no plan isn't played" {
   parade = parade_of(["Y", ".Y", "..Y"])
   var answers = Answers()
-  answers[link_at(parade, 0)] = none
+  answers.record(link_at(parade, 0), none)
   expect verdicts(parade, answers) == [:stuck, :planning]
   expect playable_show(parade, answers).changes.is_empty()
 }

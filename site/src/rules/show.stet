@@ -2,7 +2,7 @@
 // which is the same in `cast` and in the routes of every change.
 import ./change { Beats, Change }
 import ./picture { Picture, Place, is_roster }
-import ./plan { Plan, Route }
+import ./plan { Plan, Route, is_safe_reordered }
 import ./rhythm { Rhythm }
 
 pub type Show {
@@ -16,6 +16,10 @@ pub type Show {
   claim every change in @changes {
     change.plan.routes.size == @cast.size
       and every dancer, route in change.plan.routes { route.costume == @cast[dancer].costume }
+  }
+  // Each change starts from the picture that the last one made.
+  claim every k, change in @changes {
+    change.plan.from == if k == 0 { @opening } else { @changes[k - 1].plan.to }
   }
   // Everyone begins each change where they ended the last.
   claim every k, change in @changes {
@@ -39,13 +43,22 @@ pub fn Show.new(opening: Picture) -> Show {
   Show { opening, cast, changes: [] }
 }
 
+// The picture that the show has reached.
+pub spec fn Show.closing(self) -> Picture {
+  last = @changes.last() else return @opening
+  last.plan.to
+}
+
 fn Show.last_places(self) -> List<Place> {
+  claim is_roster(result, @closing())
+
   last = @changes.last() else return @cast
   last.plan.routes.map(route => route.end())
 }
 
-// The plan has to start from the picture that the show has reached.
 pub fn Show.extend(edit self, plan: Plan, rhythm: Rhythm, allowed: Beats) {
+  proved require plan.from == @closing()
+  claim never panics
   claim @opening == old @opening and @cast == old @cast and @changes.size == (old @changes).size + 1
   claim @changes[..@changes.size - 1] == old @changes
   claim @changes.last() is some(added)
@@ -56,12 +69,18 @@ pub fn Show.extend(edit self, plan: Plan, rhythm: Rhythm, allowed: Beats) {
     and added.allowed == allowed
 
   routes = @last_places().map(place => route_from(plan, place))
+  prove routes.map(route => route.start()) == @last_places()
+  proof is_safe_reordered(plan, routes)
   in_order =
     Plan.checked(plan.from, plan.to, plan.steps, routes) else panic("a dancer was left out")
   @changes.push(Change { plan: in_order, rhythm, allowed })
 }
 
 fn route_from(plan: Plan, place: Place) -> Route {
+  proved require plan.from.at(place.cell) == place.costume
+  claim never panics
+  claim result.start() == place and plan.routes.has(result)
+
   plan.routes.first_where(route => route.start() == place) else panic("no route starts there")
 }
 
