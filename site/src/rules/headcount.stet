@@ -5,17 +5,19 @@ import ./picture { Picture }
 
 pub data Mismatch { key costume: Costume, before: Int, after: Int }
 
+// A costume is reported just when its counts differ, once, and with both of them.
+pub spec fn is_exact_report(report: [Mismatch], from: Picture, to: Picture) -> Bool {
+  (every costume: Costume {
+    (from.count(costume) != to.count(costume)) == any found in report { found.costume == costume }
+  })
+    and (every found in report {
+      found.before == from.count(found.costume) and found.after == to.count(found.costume)
+    })
+    and every i in 1..report.size { Int(report[i - 1].costume) < Int(report[i].costume) }
+}
+
 pub fn mismatches(from: Picture, to: Picture) -> List<Mismatch> {
-  // A costume is reported just when its counts differ, once, and with both of them.
-  claim every costume: Costume {
-    (from.count(costume) != to.count(costume)) == any found in result { found.costume == costume }
-  }
-
-  claim every found in result {
-    found.before == from.count(found.costume) and found.after == to.count(found.costume)
-  }
-
-  claim every i in 1..result.size { Int(result[i - 1].costume) < Int(result[i].costume) }
+  claim is_exact_report(result, from, to)
 
   var found = List<Mismatch>()
   for costume in Costume.all {

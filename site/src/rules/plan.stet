@@ -42,6 +42,8 @@ pub type Plan {
   pub readonly routes: List<Route>,
 }
   claim is_safe(@from, @to, @steps, @routes)
+  // Nobody changes costume, appears or vanishes, so no plan joins pictures whose counts differ.
+  claim every costume: Costume { @from.count(costume) == @to.count(costume) }
 
 pub fn Plan.checked(from: Picture, to: Picture, steps: Steps, routes: [Route]) -> Plan? {
   claim (result is not none) == is_safe(from, to, steps, routes)
@@ -58,15 +60,16 @@ pub fn Plan.checked(from: Picture, to: Picture, steps: Steps, routes: [Route]) -
     }
   }
 
+  proof keeps_the_counts(from, to, steps, routes)
   Plan { from, to, steps, routes }
 }
 
-// Nobody changes costume, appears or vanishes, so no plan joins pictures whose counts differ.
-pub proof fn keeps_the_counts(plan: Plan, costume: Costume) {
-  claim plan.from.count(costume) == plan.to.count(costume)
-
-  picture.counts_agree(plan.routes.map(route => route.start()), plan.from, costume)
-  picture.counts_agree(plan.routes.map(route => route.end()), plan.to, costume)
+proof fn keeps_the_counts(from: Picture, to: Picture, steps: Steps, routes: [Route]) {
+  require is_safe(from, to, steps, routes)
+  claim every costume: Costume { from.count(costume) == to.count(costume) } by {
+    picture.counts_agree(routes.map(route => route.start()), from, costume)
+    picture.counts_agree(routes.map(route => route.end()), to, costume)
+  }
 }
 
 // A plan's routes are just as safe in another order.

@@ -2,7 +2,7 @@
 import ./answers { Answers, Link }
 import ./change { Beats, Change }
 import ./costume { Costume }
-import ./headcount { Mismatch }
+import ./headcount { Mismatch, is_exact_report }
 import ./parade { Parade }
 import ./show { Show }
 
@@ -24,17 +24,39 @@ spec fn Verdict.needed(self) -> Int? {
 
 // Change 0 leads from the first formation to the second.
 fn link_at(parade: Parade, index: Size) -> Link {
+  require index + 1 < parade.formations.size
+  claim result.from == parade.formations[index].picture
+  claim result.to == parade.formations[index + 1].picture
+
   Link { from: parade.formations[index].picture, to: parade.formations[index + 1].picture }
+}
+
+spec fn counts_match(link: Link) -> Bool {
+  every costume: Costume { link.from.count(costume) == link.to.count(costume) }
 }
 
 // The links that are worth giving to the planner.
 pub fn matching_links(parade: Parade) -> List<Link> {
-  List
-    .filled_by(parade.formations.size - 1, index => link_at(parade, index))
-    .filter(link => headcount.mismatches(link.from, link.to).is_empty())
+  // The planner is given every change that it could plan, and none whose counts differ.
+  claim every index in 0..parade.formations.size - 1 {
+    if counts_match(link_at(parade, index)) { result.has(link_at(parade, index)) }
+  }
+
+  claim every link in result { counts_match(link) }
+
+  links = List.filled_by(parade.formations.size - 1, index => link_at(parade, index))
+  prove every index in 0..parade.formations.size - 1 { links[index] == link_at(parade, index) }
+  prove every link in links {
+    headcount.mismatches(link.from, link.to).is_empty() == counts_match(link)
+  }
+
+  links.filter(link => headcount.mismatches(link.from, link.to).is_empty())
 }
 
 pub fn verdicts(parade: Parade, answers: Answers) -> List<Verdict> {
+  claim result.size == parade.formations.size - 1
+  claim every index, verdict in result { verdict == judge(parade, index, answers) }
+
   List.filled_by(parade.formations.size - 1, index => judge(parade, index, answers))
 }
 
@@ -42,18 +64,23 @@ pub fn judge(parade: Parade, index: Size, answers: Answers) -> Verdict {
   require index + 1 < parade.formations.size
   spec before = parade.formations[index]
   spec after = parade.formations[index + 1]
+  spec known = answers.known.get(link_at(parade, index))
+  claim never panics
   claim (result is :mismatched(_)) == any costume: Costume {
     before.picture.count(costume) != after.picture.count(costume)
   }
 
+  claim if result is :mismatched(found) { is_exact_report(found, before.picture, after.picture) }
+
+  // It says "no route" only if the planner gave up, and "planning" only until it has answered.
+  claim if result is :stuck { known is some(none) }
+  claim if result is :planning { known is none }
+
+  // Any change that has a plan asks for just enough beats for it, and is accepted if it has those.
+  claim (result.needed() is not none) == (known is some(some(_)))
+  claim if known is some(some(plan)) { result.needed() == parade.rhythm.beats_for(plan.steps) }
   claim if result is :accepted(needed) { needed <= after.beats }
   claim if result is :late(needed) { after.beats < needed }
-
-  // Either way, the beats that it asks for are just enough for the planner's steps.
-  claim if result is :accepted(_) | :late(_) {
-    answers.known.get(link_at(parade, index)) is some(some(plan))
-      and result.needed() == parade.rhythm.beats_for(plan.steps)
-  }
 
   link = link_at(parade, index)
   mismatches = headcount.mismatches(link.from, link.to)
