@@ -1,5 +1,6 @@
 // Judges each change of a parade, and joins up as many as can be played.
 import ./answers { Answers, Link }
+import ./card
 import ./change { Beats, Change }
 import ./costume { Costume }
 import ./headcount { Mismatch, is_exact_report }
@@ -91,8 +92,29 @@ pub fn judge(parade: Parade, index: Size, answers: Answers) -> Verdict {
   if change.is_accepted() { :accepted(change.needed()) } else { :late(change.needed()) }
 }
 
-// The show stops before the first change that has no plan.
+// Whether this is the parade's change at that index, as the planner planned it.
+spec fn is_change_at(change: Change, parade: Parade, index: Size, answers: Answers) -> Bool {
+  index + 1 < parade.formations.size
+    and change.plan.from == parade.formations[index].picture
+    and change.plan.to == parade.formations[index + 1].picture
+    and change.allowed == parade.formations[index + 1].beats
+    and change.rhythm == parade.rhythm
+    and answers.known.get(link_at(parade, index)) is some(some(plan))
+    and change.plan.steps == plan.steps
+}
+
 pub fn playable_show(parade: Parade, answers: Answers) -> Show {
+  claim never panics
+  claim terminates
+  claim result.opening == parade.formations[0].picture
+  claim result.changes.size < parade.formations.size
+  claim every index, change in result.changes { is_change_at(change, parade, index, answers) }
+
+  // It stops early only at a change that has no plan.
+  claim if result.changes.size + 1 < parade.formations.size {
+    answers.known.get(link_at(parade, result.changes.size)) is not some(some(_))
+  }
+
   var show = Show(parade.formations[0].picture)
   for index in 0..parade.formations.size - 1 {
     some(some(plan)) = answers.known.get(link_at(parade, index)) else break
@@ -100,6 +122,36 @@ pub fn playable_show(parade: Parade, answers: Answers) -> Show {
   }
 
   show
+}
+
+// The timeline agrees with the stage and the cards. A change is played just if it and all before it
+// have plans, and printed just if they're all accepted.
+pub proof fn verdicts_agree_with_the_show(parade: Parade, answers: Answers, index: Size) {
+  require index + 1 < parade.formations.size
+
+  spec said = verdicts(parade, answers)
+  spec show = playable_show(parade, answers)
+  claim (index < show.changes.size) == every k in 0..=index { said[k] is :accepted(_) | :late(_) }
+  claim (index < card.printable_changes(show)) == every k in 0..=index { said[k] is :accepted(_) }
+
+  // It's played in the beats that it was given, or if it's late, in those that it asks for.
+  claim if show.changes.get(index) is some(change) {
+    match said[index] {
+      :accepted(needed) => change.is_accepted()
+        and change.needed() == needed
+        and change.beats() == parade.formations[index + 1].beats
+      :late(needed) => not change.is_accepted() and change.beats() == needed
+      else => false
+    }
+  }
+
+  prove every k, change in show.changes { (said[k] is :accepted(_)) == change.is_accepted() } by {
+    prove is_change_at(change, parade, k, answers)
+    prove said[k] == judge(parade, k, answers)
+  }
+
+  spec printed = card.printable_changes(show)
+  prove if printed < said.size { said[printed] is not :accepted(_) }
 }
 
 // A change that's given the beats that it asks for is accepted, whatever else has been edited.

@@ -19,6 +19,16 @@ test "each change is judged by itself, and the show stops at a mismatch" {
   expect playable_show(parade, answers).changes.size == 2
 }
 
+test "each change is played in the beats of the formation that it leads to" {
+  var parade = parade_of(["Y", "...Y", ".......Y", "......Y"])
+  for index, beats in [99, 7, 5, 3] { parade.formations[index].beats = beats }
+  answers = answers_for(parade)
+  show = playable_show(parade, answers)
+  expect verdicts(parade, answers) == [:accepted(4), :late(6), :accepted(2)]
+  expect show.changes.map(change => Int(change.beats())) == [7, 6, 3]
+  expect card.printable_changes(show) == 1
+}
+
 test "a change that has no plan isn't played" {
   parade = parade_of(["Y", ".Y", "..Y"])
   var answers = Answers()
