@@ -22,6 +22,14 @@ pub fn move_on(change: Change, dancer: Size, count: Size) -> Move {
   claim change.spot(dancer, count + 1) == Spot { x: here.x + result.dx, y: here.y + result.dy }
   claim (result == :march) == change.rhythm.marches_on(count)
 
+  // A dancer is told to samba in place just when they have no more steps of their own to take.
+  spec route = change.plan.routes[dancer]
+  spec has_arrived = every step in change.rhythm.free_counts(count)..route.cells.size {
+    route.cells[step] == route.end().cell
+  }
+
+  claim (result == :hold) == (result != :march and has_arrived)
+
   if change.rhythm.marches_on(count) { return :march }
   cells = change.plan.routes[dancer].cells
   step = change.rhythm.free_counts(count)
@@ -40,6 +48,17 @@ pub fn move_on(change: Change, dancer: Size, count: Size) -> Move {
 
 // One move for each count of the change.
 pub fn moves(change: Change, dancer: Size) -> List<Move> {
+  require dancer < change.plan.routes.size
+  claim result.size == change.counts()
+  claim every count, move in result { move == move_on(change, dancer, count) }
+
+  // However far they've read, the card has taken them to where the plan has them.
+  claim every done in 0..=result.size {
+    change.spot(dancer, done).x == change.spot(dancer, 0).x + result[..done].sum(move => move.dx)
+      and change.spot(dancer, done).y
+        == change.spot(dancer, 0).y + result[..done].sum(move => move.dy)
+  }
+
   List.filled_by(change.counts(), count => move_on(change, dancer, count))
 }
 

@@ -1,6 +1,6 @@
 // A show is a run of changes that follows each dancer through all of them. A dancer is an index,
 // which is the same in `cast` and in the routes of every change.
-import ./change { Beats, Change }
+import ./change { Beats, Change, arrives }
 import ./picture { Picture, Place, is_roster }
 import ./plan { Plan, Route, is_safe_reordered }
 import ./rhythm { Rhythm }
@@ -93,5 +93,22 @@ pub fn Show.beats(self) -> Int { @beats_before(@changes.size) }
 
 // How many cells the section advances before the change that has this index, or before the end.
 pub fn Show.advance_before(self, index: Size) -> Int {
+  require index <= @changes.size
+  claim never panics
+
   @changes[..index].sum(change => change.advance())
+}
+
+// Nobody jumps along the avenue as one change gives way to the next.
+pub proof fn changes_join_up(show: Show, index: Size, dancer: Size) {
+  require index + 1 < show.changes.size and dancer < show.cast.size
+
+  spec ending = show.changes[index].spot(dancer, show.changes[index].counts())
+  spec starting = show.changes[index + 1].spot(dancer, 0)
+  claim show.advance_before(index) + ending.x == show.advance_before(index + 1) + starting.x
+  claim ending.y == starting.y
+
+  arrives(show.changes[index], dancer)
+  arrives(show.changes[index + 1], dancer)
+  prove show.advance_before(index + 1) == show.advance_before(index) + show.changes[index].advance()
 }
