@@ -22,3 +22,10 @@ test "the instant that a change ends belongs to its last beat" {
 }
 
 expect frame_at(show_of(["Y"]), 0.0) is none
+
+test "a dancer who follows another round a corner stays a cell behind" {
+  show = show_of(["YG", ".Y/.G"])
+  frame = frame_at(show, 1.5) else panic("there should be a frame")
+  expect frame.dancers.map(point => (frame.travelled + point.x, point.y))
+    == [(1.5, 0.0), (2.0, 0.5)]
+}

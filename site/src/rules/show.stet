@@ -86,6 +86,9 @@ fn route_from(plan: Plan, place: Place) -> Route {
 
 // How many beats pass before the change that has this index, or before the end.
 pub fn Show.beats_before(self, index: Size) -> Int {
+  require index <= @changes.size
+  claim never panics
+
   @changes[..index].sum(change => change.beats())
 }
 
