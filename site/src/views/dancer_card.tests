@@ -6,9 +6,9 @@ import ../rules/sample
 
 with test_tabs
 
-data Performer { costume: Text, x: Int, y: Int, signs: List<Char> }
+pub data Performer { costume: Text, x: Int, y: Int, signs: List<Char> }
 
-fn read_cards(tab: BrowserTab) -> List<Performer> {
+pub fn read_cards(tab: BrowserTab) -> List<Performer> {
   (titles, starts, boxes) =
     (tab.texts(css("article h2")), tab.texts(css(".start b")), tab.texts(css("article li")))
   beats = boxes.size / titles.size
@@ -24,7 +24,7 @@ fn read_cards(tab: BrowserTab) -> List<Performer> {
   })
 }
 
-fn after_count(performer: Performer, count: Int) -> Performer {
+pub fn after_count(performer: Performer, count: Int) -> Performer {
   (dx, dy) = match performer.signs[count] {
     '▲' | '↑' => (1, 0)
     '↓' => (-1, 0)
