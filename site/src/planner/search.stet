@@ -12,7 +12,7 @@ import ./traffic { Track, Traffic, Walker }
 
 // The search gives up when the change has `max_steps`, or when it has routed this many steps in
 // all. Neither depends on a clock, and the dice are seeded, so the same two pictures always get the
-// same answer.
+// same answer. A reprinted card relies on that.
 const max_work = 3_000_000
 
 // How many rounds may pass with no fewer collisions, before a step is added.
@@ -35,6 +35,8 @@ pub type Search {
 // The pictures' counts have to match.
 pub fn Search.new(from: Picture, to: Picture) -> Search {
   claim result.from == from and result.to == to
+  claim never uses Clock
+  claim never uses Random
 
   trips = matching.match_dancers(from, to)
   steps = trips.map(trip => trip.start.cell.distance(trip.goal)).max() else 0
@@ -62,6 +64,8 @@ fn straight_track(trip: Trip, steps: Size) -> Track {
 pub fn Search.advance(edit self) -> Progress {
   claim @from == old @from and @to == old @to
   claim if result is :found(plan) { plan.from == @from and plan.to == @to }
+  claim never uses Clock
+  claim never uses Random
 
   colliding = @walkers.count(walker => @traffic.collides(walker))
   if colliding == 0 { return :found(@finish()) }

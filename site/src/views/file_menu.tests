@@ -3,12 +3,12 @@ import ../helpers { open_parade, positions }
 
 with test_tabs
 
-fn pick(tab: BrowserTab, item: Str) {
+pub fn pick(tab: BrowserTab, item: Str) {
   tab.click("Parade file")
   tab.click(item)
 }
 
-fn open_text(tab: BrowserTab, text: [u8]) {
+pub fn open_text(tab: BrowserTab, text: [u8]) {
   tab.add_file("chosen.json", "application/json", text)
   tab.click("Parade file")
   tab.type(css("input[type=file]"), "chosen.json")
