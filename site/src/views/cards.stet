@@ -18,7 +18,10 @@ pub view Cards() {
       and (@only_number is none or @only_number == dancer + 1)
   })
 
-  if @ready == 0 or @cast.is_empty() {
+  // Cards that stopped at a change that's still being planned wouldn't match the finished ones.
+  if planning.verdicts.get(@ready) is some(:planning) {
+    <p class="empty" role="status">"Planning everyone's steps…"</p>
+  } else if @ready == 0 or @cast.is_empty() {
     <div class="empty">
       <h2>"No cards yet"</h2>
       <p>"Cards need some dancers, two formations, and a first change that's accepted."</p>

@@ -80,3 +80,13 @@ test "a card's map shows the formation to make, and marks the dancer's place in 
     expect tab.attribute(css("article:first-child section circle"), axis) == "1"
   }
 }
+
+test "a change that's being planned after the cards have stopped doesn't hold them up" {
+  tab = open_parade(["Y", ".Y", ".......Y", "........Y", ".........Y", "..........Y"])
+  tab.reload()
+  tab.click("Cards")
+  wait(2ms)
+  expect tab.texts(css("article h3")) == ["Formation 2: go to A20"]
+  tab.click("Avenue")
+  expect tab.texts(css(".change small")).last() == "planning…"
+}

@@ -75,3 +75,17 @@ test "the cards are the same after many edits have been undone" {
   for _ in 0..4 * Shape.all.size { tab.click("Undo") }
   expect whole_cards(tab) == first
 }
+
+test "no card is cut short just because the page is still planning" {
+  tab = open_saved_parade()
+  first = whole_cards(tab)
+  tab.reload()
+  tab.click("Cards")
+  expect tab.is_visible("Planning everyone's steps…")
+  for _ in 0..20 {
+    expect tab.count(css("article")) == 0 or tab.texts(css("article")) == first
+    wait(1ms)
+  }
+
+  expect tab.is_enabled("Print 24 cards")
+}
