@@ -1,4 +1,5 @@
 import ./helpers { parade_of }
+import ./picture { Place }
 
 test "a new formation copies the one before it, under an id of its own" {
   var parade = parade_of(["Y", ".Y", "..Y"])
@@ -15,6 +16,22 @@ test "a parade keeps from one to sixteen formations" {
   expect parade.formations.size == 1
   for _ in 0..20 { parade.add_after(0) }
   expect parade.formations.size == 16
+}
+
+test "any parade reads back from its file" (
+  title: Text,
+  drafts: List<(Text, List<Place>, Beats)>,
+  rhythm: Rhythm,
+  tempo: Tempo,
+) {
+  var parade = Parade { ..Parade.blank(), title, rhythm, tempo }
+  for i, (name, places, beats) in drafts[..min(drafts.size, max_formations - 1)] {
+    var picture = Picture.empty()
+    for place in places { picture.paint(place.cell, place.costume) }
+    parade.formations.insert(0, Formation { id: i + 2, name, picture, beats })
+  }
+
+  expect json.try_decode<Parade>(json.pretty(json.encode(parade))) == parade
 }
 
 test "a parade reads back from JSON, unless that breaks its limits" {

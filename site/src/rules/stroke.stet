@@ -17,9 +17,15 @@ pub type Stroke {
   last: Cell,
   has_moved: Bool = false,
 }
+  // Moving a dancer never changes the counts.
+  claim if @tool == :mover {
+    every costume: Costume { @picture.count(costume) == @original.count(costume) }
+  }
 
 // Returns none for the mover, if there's nobody in the cell to pick up.
 pub fn Stroke.begin(picture: Picture, tool: Tool, mirrors: Mirrors, cell: Cell) -> Stroke? {
+  claim if result is some(stroke) { stroke.tool == tool and stroke.original == picture }
+
   if tool == :mover and picture.at(cell) is none { return none }
   var stroke = Stroke { tool, mirrors, original: picture, picture, first: cell, last: cell }
   stroke.reach(cell)
@@ -27,6 +33,8 @@ pub fn Stroke.begin(picture: Picture, tool: Tool, mirrors: Mirrors, cell: Cell) 
 }
 
 pub fn Stroke.reach(edit self, cell: Cell) {
+  claim @tool == old @tool and @original == old @original
+
   match @tool {
     :brush(costume) => @paint_line(cell, costume)
     :eraser => @paint_line(cell, none)
@@ -42,6 +50,8 @@ pub fn Stroke.reach(edit self, cell: Cell) {
 
 // A tap of the brush on a dancer who already wears its costume takes them away.
 pub fn Stroke.finish(take self) -> Picture {
+  claim if old @tool == :mover { result == old @picture }
+
   if @tool is :brush(costume) and not @has_moved and @original.at(@first) == costume {
     @paint_line(@first, none)
   }
@@ -51,6 +61,8 @@ pub fn Stroke.finish(take self) -> Picture {
 
 // A quick pointer skips cells, so this fills in the line from the last one.
 fn Stroke.paint_line(edit self, to: Cell, ink: Costume?) {
+  proved require @tool != :mover
+
   (dx, dy) = (to.x - @last.x, to.y - @last.y)
   parts = max(max(dx.abs(), dy.abs()), 1)
   for part in 0..=parts {
