@@ -27,7 +27,7 @@ pub fn frame_at(show: Show, time: F64) -> Frame? {
   claim if result is some(frame) { is_at_time(frame, show, time) }
   claim if result is some(frame) { follows_the_cards(frame, show.changes[frame.change_index]) }
   claim if result is some(frame) {
-    frame.travelled == F64(show.advance_before(frame.change_index)) + frame.camera
+    identical(frame.travelled, F64(show.advance_before(frame.change_index)) + frame.camera)
   }
 
   claim if result is some(frame) { are_apart(frame.dancers) }
@@ -76,7 +76,7 @@ spec fn follows_the_cards(frame: Frame, change: Change) -> Bool {
 fn frame_within(change: Change, change_index: Size, time: F64, advance_before: Int) -> Frame {
   proved require 0.0 <= time <= F64(change.beats())
   claim result.change_index == change_index
-    and result.travelled == F64(advance_before) + result.camera
+    and identical(result.travelled, F64(advance_before) + result.camera)
   claim is_within(result, change, time)
   claim follows_the_cards(result, change) and are_apart(result.dancers)
 
@@ -102,7 +102,6 @@ fn count_at(time: F64, beats: Beats, pace: Pace) -> (Size, F64) {
   claim result.1 == time * F64(pace) - F64(result.0) and is_part(result.1)
 
   counts = time * F64(pace)
-  prove 0.0 <= counts <= F64(beats * pace) + 1e-11 by { cases pace }
   count = counts.floor().to_int_clamped(0, beats * pace - 1)
   prove F64(count) <= counts
   prove counts <= F64(count + 1) + 1e-11

@@ -4,7 +4,7 @@ import ./change { Change, Spot, keeps_the_pace, never_collide }
 
 pub data Point { x: F64, y: F64 }
 
-// No show goes this many cells, which is what keeps the rounding small.
+// No change goes this many cells, which is what keeps the rounding small.
 pub const far = 20_000
 
 // Far less than a pixel, and far more than floats are rounded by.
@@ -146,10 +146,12 @@ proof fn pass_clear(a: Spot, a_next: Spot, b: Spot, b_next: Spot, stride: F64, c
   )
 }
 
+// This is tighter than `is_partway`, so that two such errors add up to less than a hair.
 spec fn is_between(drawn: F64, from: Int, to: Int, stride: F64) -> Bool {
   (drawn - (F64(from) + F64(to - from) * stride)).abs() <= 1e-8
 }
 
+// The gap between two dancers on one axis changes evenly with the stride.
 proof fn is_gap(a: Int, a_next: Int, b: Int, b_next: Int, stride: F64, camera: F64) {
   require is_step(a, a_next) and is_step(b, b_next) and are_in_range(stride, camera)
 
@@ -175,6 +177,7 @@ proof fn adds_up(x: Int, x_next: Int, y: Int, y_next: Int, stride: F64, dx: F64,
   is_wide(y, y_next, stride, dy)
 }
 
+// The least that a drawn gap can be, given the whole cells before and after the step.
 proof fn is_wide(gap: Int, next: Int, stride: F64, drawn: F64) {
   require gap.abs() <= far and (next - gap).abs() <= 2
   require 0.0 <= stride <= 1.0 + 1e-9 and is_between(drawn, gap, next, stride)

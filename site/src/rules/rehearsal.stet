@@ -46,7 +46,6 @@ pub fn matching_links(parade: Parade) -> List<Link> {
   claim every link in result { counts_match(link) }
 
   links = List.filled_by(parade.formations.size - 1, index => link_at(parade, index))
-  prove every index in 0..parade.formations.size - 1 { links[index] == link_at(parade, index) }
   prove every link in links {
     headcount.mismatches(link.from, link.to).is_empty() == counts_match(link)
   }
@@ -145,13 +144,7 @@ pub proof fn verdicts_agree_with_the_show(parade: Parade, answers: Answers, inde
     }
   }
 
-  prove every k, change in show.changes { (said[k] is :accepted(_)) == change.is_accepted() } by {
-    prove is_change_at(change, parade, k, answers)
-    prove said[k] == judge(parade, k, answers)
-  }
-
-  spec printed = card.printable_changes(show)
-  prove if printed < said.size { said[printed] is not :accepted(_) }
+  prove every k, change in show.changes { (said[k] is :accepted(_)) == change.is_accepted() }
 }
 
 // A change that's given the beats that it asks for is accepted, whatever else has been edited.

@@ -112,6 +112,4 @@ pub proof fn changes_join_up(show: Show, index: Size, dancer: Size) {
   claim ending.y == starting.y
 
   arrives(show.changes[index], dancer)
-  arrives(show.changes[index + 1], dancer)
-  prove show.advance_before(index + 1) == show.advance_before(index) + show.changes[index].advance()
 }
