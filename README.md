@@ -26,6 +26,8 @@ Press `?` for the keys.
 - No two dancers share a cell or pass through each other. One may step into a cell as another leaves it.
 - Nobody exceeds the pace.
 - A change is accepted if it has a plan that fits in its beats.
+- The stage shows each dancer where their card puts them.
+- A card that's printed again, after a reload or from the downloaded file, matches those already handed out, as long as the parade hasn't been edited. A file holds no routes, so this relies on the planner giving the same answer each time.
 
 The brief left these open, so they're decisions:
 
@@ -34,28 +36,47 @@ The brief left these open, so they're decisions:
 - A dancer who arrives early holds their place in the formation.
 - A change that needs more time is played running over, at the set pace.
 - The show stops before a change that has no plan, and the cards stop before the first that isn't accepted. Both say so.
+- No cards are shown while the change that they'd stop at is still being planned, as it may be just after a reload.
 - "Needs 14 beats" is for the plan that was found, and a shorter one may exist. Giving it those beats always gets it accepted, since a plan doesn't depend on its beats.
 - In a very crowded section, such as one with no empty cell, the planner may give up after several seconds. The change then says "No route found".
 
 ## What's proved
 
-The planner isn't proved. Its routes are checked on every call, and it's proved that the check passes just the safe ones, and that there's no other way to make a plan. For every plan, at every pace and march:
+The planner isn't proved. Its routes are checked on every call, and it's proved that the check passes just the safe ones, and that there's no other way to make a plan. The files below are in site/src/rules.
 
-- It starts with exactly the dancers of one formation and ends with exactly those of the next, each in one costume. (`plan.stet`)
+For every plan, at every pace and march:
+
+- It starts with exactly the dancers of one formation and ends with exactly those of the next, each in one costume. So no plan joins formations whose counts differ. (`plan.stet`)
 - On the avenue itself, with the march included, two dancers are never in one cell, never trade cells, and never meet halfway through a step. Nobody covers more cells in a beat than the pace. (`change.stet`)
-- The section advances in every change, and everyone is in their place when it ends. An accepted change ends within its beats. (`change.stet`)
-- The beats that a change asks for are the fewest that hold its plan, and it's accepted only if it has that many. (`rhythm.stet`, `rehearsal.stet`)
-- Through a whole show, the same dancers keep their costumes, and each begins a change where they ended the last. (`show.stet`)
-- Each move worked out for a card takes its dancer to where the plan has them next, and the changes chosen for printing are just those before the first that isn't accepted. (`card.stet`)
+- The section advances in every change, and everyone is in their place from the beat that it says it needs. An accepted change ends within its beats. (`change.stet`)
+- The beats that a change asks for are the fewest that hold its plan, and never more than 128. It's accepted just when it has that many. (`rhythm.stet`, `change.stet`, `rehearsal.stet`)
 
-It's also proved that a change is called mismatched just when some costume's counts differ, and that the list of mismatches has each such costume once, with the right numbers. (`rehearsal.stet`, `headcount.stet`)
+For every parade, however far the planner has got:
+
+- **The verdicts.** A change is called mismatched just when some costume's counts differ, and its report has each such costume once, with the counts before and after. It says "no route" only if the planner gave up, and "planning" only until it has answered. (`rehearsal.stet`, `headcount.stet`)
+- **The cast** is exactly the dancers of the first formation, each once, numbered by costume and then from the front left. They keep their costumes, and each begins a change at the spot on the avenue where they ended the last. (`show.stet`)
+- **The show.** Each change joins its own two formations, with the later one's beats and the parade's rhythm. The show stops early only at a change that has no plan, and putting it together never panics. (`answers.stet`, `rehearsal.stet`)
+- **They agree.** A change is played just if it and all before it fit or need more time, and it's chosen for printing just if they all fit. It's played in the beats that it has, or if it's late, in those that it asks for. (`rehearsal.stet`)
+- **The cards.** A dancer has one move for each count, and wherever they stop reading, those moves have taken them to where the plan has them. "Samba in place" comes only once they have no steps left. (`card.stet`)
+- **The stage.** At any time, the frame is of the right change and count, and has everyone where their card's moves put them, all equally far through the next one. Any two are at least a cell apart, adding the gaps along and across the avenue. Both hold to a millionth of a cell. Round a corner that's 0.7 of a cell in a straight line, so skirts can brush. (`frame.stet`, `glide.stet`)
+
+It's also proved that *Move* keeps the counts (`stroke.stet`), and the compiler checks that the planner reads no clock and uses no unseeded random numbers.
+
+The proofs stop at these values, and none says what a view draws from them. Apart from judging a change and putting the show together, they're about calls that return, and don't rule out a panic. The claim that the page files each plan under its own formations also assumes that Stet's vars and tasks behave as its model says.
+
+## What's checked as it runs
+
+- That the planner's routes are safe, and at most 60 steps long. If they weren't, the page would report an error, and the change would be neither accepted nor played.
+- That a saved parade or a file is within the limits above. One that isn't is refused.
 
 ## What's only tested
 
 - That the planner finds a plan, and a short one. It's tried on up to 140 scattered dancers, and on solid bands of up to 104 that trade places.
-- That each change is given the plan for its own two formations.
+- That the page keeps planning until every change has an answer.
+- That a reprinted card matches. A crowded parade's 24 cards are compared after a reload, in a fresh browser from the downloaded file, and after many edits have been undone. They're also compared with a recording in site/src/views/handed_out, so a change to the planner that alters them fails a test.
 - Painting, the ready-made shapes, undo, saving and files.
-- All that the page draws and says, including the motion between counts and the signs and words on the cards. One test reads the sample's 77 cards off the page and dances them, without using the rules' code.
+- How a step eases between its two cells, the camera's speed, and the beat in the caption.
+- All that the page draws and says, including the signs and words on the cards. One test reads the sample's 77 cards off the page and dances them, without using the rules' code. Two more measure the crowd on the stage against those cards, on every count and between counts.
 
 No test listens to the drums, or checks where a printout breaks between sheets.
 
