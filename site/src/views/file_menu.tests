@@ -36,6 +36,13 @@ test "opening another parade can be undone" {
   expect tab.is_visible("1 dancer")
 }
 
+test "one press in the File menu doesn't lose the director's parade" {
+  tab = open_parade(["Y"])
+  pick(tab, "Open the sample")
+  tab.reload()
+  expect tab.is_visible("1 dancer")
+}
+
 test "a file that isn't a parade changes nothing" {
   tab = open_parade(["Y"])
   open_text(tab, each("", "hello", `{"title":"","formations":[]}`))
