@@ -1,8 +1,10 @@
+import widgets/dialog
 import widgets/tabs
 import widgets/toasts
 import widgets/tooltips
 import ./state/commands
 import ./state/screens
+import ./state/studio
 import ./views/cards { Cards }
 import ./views/help { Help }
 import ./views/inspector { Inspector }
@@ -12,6 +14,11 @@ import ./views/stage { Stage }
 import ./views/timeline { Timeline }
 import ./views/toolbox { Toolbox }
 import ./views/transport { Transport }
+
+// The browser keeps one parade, so the director's work is never replaced unless they agree.
+claim before studio.replace_parade(_) {
+  dialog.confirm returned true or studio.has_own_work returned false
+}
 
 view Page() {
   <div class="app dark" on.keydown={commands.press(event)}>

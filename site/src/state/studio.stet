@@ -4,8 +4,9 @@ import extra/sortable
 import extra/undo
 import widgets/toasts
 import ../rules/change { Beats }
-import ../rules/parade { Parade }
+import ../rules/parade { Parade, Tempo }
 import ../rules/picture { Picture }
+import ../rules/rhythm { MarchGap, Pace }
 import ../rules/sample
 
 // Undo goes back to the formation that was changed, so that what it did can be seen.
@@ -25,14 +26,23 @@ pub live can_redo = @history.can_redo()
 
 fn version() -> Version { Version { parade: @parade, selected_id: @formation.id } }
 
-// Makes one step that can be undone, unless it changes nothing.
-pub fn change(make_change: fn(edit Parade)) {
+// Makes one step that can be undone, unless it changes nothing. It's private so that other files
+// can only write over the whole parade by `replace_parade`, which app.stet has a claim about.
+fn change(make_change: fn(edit Parade)) {
   var changed = copy @parade
   make_change(edit changed)
   if changed == @parade { return }
   @history.record(version())
   @saved.set(changed)
 }
+
+pub fn set_title(title: Str) { change(it => it.title = title.trim()) }
+
+pub fn set_pace(pace: Pace) { change(it => it.rhythm.pace = pace) }
+
+pub fn set_march_gap(gap: MarchGap) { change(it => it.rhythm.march_gap = gap) }
+
+pub fn set_tempo(tempo: Tempo) { change(it => it.tempo = tempo) }
 
 pub fn set_picture(picture: Picture) {
   at = @index
@@ -87,6 +97,9 @@ pub fn reorder(move: sortable.Move<Int>) {
     it.formations = formations
   })
 }
+
+// The sample and the blank parade can always be opened again.
+pub fn has_own_work() -> Bool { @parade != sample.parade() and @parade != Parade.blank() }
 
 pub fn replace_parade(other: Parade) {
   change(it => it = other)

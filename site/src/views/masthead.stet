@@ -25,7 +25,7 @@ pub view Masthead() {
       placeholder="Name this section"
       maxlength="60"
       value={studio.parade.title}
-      on.change={studio.change(it => it.title = value.trim())}
+      on.change={studio.set_title(value)}
     />
     <div class="actions">
       <button

@@ -22,7 +22,7 @@ pub view RhythmFields() {
     <div class="fields">
       <label>
         "Pace, at most"
-        <select value={@rhythm.pace} on.change={studio.change(it => it.rhythm.pace = value)}>
+        <select value={@rhythm.pace} on.change={studio.set_pace(value)}>
           for pace in 1..=3 {
             <option value="{pace}">"{pace.with_noun("step", "steps")} a beat"</option>
           }
@@ -30,21 +30,14 @@ pub view RhythmFields() {
       </label>
       <label>
         "March forward"
-        <select
-          value={@rhythm.march_gap}
-          on.change={studio.change(it => it.rhythm.march_gap = value)}
-        >
+        <select value={@rhythm.march_gap} on.change={studio.set_march_gap(value)}>
           for gap in march_gaps { <option value="{gap}">"every {gap} beats"</option> }
         </select>
       </label>
       <p class="hint">"The marching step counts toward the pace."</p>
       <label class="tempo">
         "Tempo"
-        <input
-          inputmode="numeric"
-          value={studio.parade.tempo}
-          on.change={studio.change(it => it.tempo = value)}
-        />
+        <input inputmode="numeric" value={studio.parade.tempo} on.change={studio.set_tempo(value)}/>
       </label>
     </div>
   </section>
