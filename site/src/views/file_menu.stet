@@ -3,6 +3,7 @@ import browser
 import icons { Icon }
 import json
 import uploads
+import widgets/dialog
 import widgets/menus
 import widgets/toasts
 import ../rules/parade { Parade }
@@ -17,10 +18,10 @@ pub view FileMenu() {
     view label() {
       <Icon name={icons.folder_open}/><span class="wide-only">"File"</span>
     }
-    <button class="ghost" on.click={open(Parade.blank(), "Started a blank parade.")}>
+    <button class="ghost" on.click={await open(Parade.blank(), "Started a blank parade.")}>
       "New blank parade"
     </button>
-    <button class="ghost" on.click={open(sample.parade(), "Opened the sample.")}>
+    <button class="ghost" on.click={await open(sample.parade(), "Opened the sample.")}>
       "Open the sample"
     </button>
     <uploads.FileButton
@@ -38,8 +39,19 @@ pub view FileMenu() {
 fn open(parade: Parade, news: Str) {
   menus.close_popover()
   if parade == studio.parade { return toasts.show("That parade is already open.") }
+  if studio.has_own_work() {
+    agrees = await dialog.confirm(
+      "Replace this parade?",
+      detail: "The browser keeps only one. To keep this one too, cancel and download it first.",
+      accept: "Replace",
+      is_destructive: true,
+    )
+
+    if not agrees { return }
+  }
+
   studio.replace_parade(parade)
-  toasts.show("{news} Undo brings back the last one.")
+  toasts.show("{news} Undo brings back the last one, until you leave or reload.")
 }
 
 action open_file(file: File) {
@@ -47,7 +59,7 @@ action open_file(file: File) {
 
   text = if Files.size(file) <= max_file_size { await Files.read_text(file) } else { none }
   if json.try_decode<Parade>(text else "") is some(parade) {
-    open(parade, "Opened the file.")
+    await open(parade, "Opened the file.")
   } else {
     toasts.show("That file isn't a parade, so nothing was changed.", kind: :error)
   }

@@ -1,4 +1,4 @@
-import test_tabs { BrowserTab, css, open_blank_tab, wait }
+import test_tabs { BrowserTab, css, open_blank_tab, open_tab, wait }
 import ../helpers { open_parade, positions }
 
 with test_tabs
@@ -22,6 +22,7 @@ test "a downloaded parade opens as it was" {
   [file] = tab.downloads() else panic("there should be one download")
   expect file.name == "Ala 7.json"
   pick(tab, "New blank parade")
+  tab.click("Replace")
   expect tab.is_visible("0 dancers") and tab.value("Section name") == ""
   open_text(tab, file.body)
   expect positions(tab, "gold") == [(1.0, 0.0)] and tab.value("Section name") == "Ala 7"
@@ -31,6 +32,7 @@ test "a downloaded parade opens as it was" {
 test "opening another parade can be undone" {
   tab = open_parade(["Y"])
   pick(tab, "Open the sample")
+  tab.click("Replace")
   expect tab.is_visible("77 dancers")
   tab.click("Undo")
   expect tab.is_visible("1 dancer")
@@ -41,6 +43,40 @@ test "one press in the File menu doesn't lose the director's parade" {
   pick(tab, "Open the sample")
   tab.reload()
   expect tab.is_visible("1 dancer")
+}
+
+// Gives how many dancers the other parade has.
+fn open_another(tab: BrowserTab, way: Int) -> Text {
+  match way {
+    0 => pick(tab, "New blank parade")
+    1 => pick(tab, "Open the sample")
+    else => open_text(tab, `{"title":"","formations":[{"id":1,"name":"","picture":["GG"]}]}`)
+  }
+
+  ["0 dancers", "77 dancers", "2 dancers"][way]
+}
+
+test "each way of opening another parade asks first, and does as it's told" {
+  tab = open_parade(["Y"])
+  way = each(0..3)
+  _ = open_another(tab, way)
+  tab.click("Cancel")
+  expect tab.is_visible("1 dancer") and tab.is_disabled("Undo")
+  expect tab.is_focused("Parade file")
+  dancers = open_another(tab, way)
+  tab.click("Replace")
+  tab.reload()
+  expect tab.is_visible(dancers)
+}
+
+test "nothing is asked about the sample or a blank parade, until it's been edited" {
+  tab = open_tab("/")
+  pick(tab, "New blank parade")
+  pick(tab, "Open the sample")
+  expect tab.is_visible("77 dancers") and not tab.is_visible("Replace this parade?")
+  tab.type("Tempo", "100")
+  pick(tab, "New blank parade")
+  expect tab.is_visible("Replace this parade?")
 }
 
 test "a file that isn't a parade changes nothing" {
