@@ -1,5 +1,5 @@
 // Nothing that the director makes is lost when the page goes away.
-import test_tabs
+import test_tabs { css, open_tab }
 import ../helpers { open_parade }
 
 with test_tabs
@@ -9,4 +9,24 @@ test "a name that's been typed is still there after a reload" {
   tab.type("Formation name", "Sun")
   tab.reload()
   expect tab.value("Formation name") == "Sun"
+}
+
+test "whatever is in any field is saved, however the page is left" {
+  tab = open_parade(["Y", ".Y"])
+  helpers.select(tab, "Formation 2")
+  fields = ["Section name", "Formation name", "Beats from Formation 1", "Tempo"]
+  expect tab.count(css("input:not([type=range], [type=file])")) == fields.size
+  field = fields[each(0..4)]
+  tab.type(field, "99")
+
+  // A phone may discard a hidden tab without telling it.
+  match each("reload", "close", "hide") {
+    "reload" => tab.reload()
+    "close" => tab.close()
+    else => tab.hide()
+  }
+
+  later = open_tab("/")
+  helpers.select(later, if field == "Formation name" { "99" } else { "Formation 2" })
+  expect later.value(field) == "99"
 }
