@@ -1,4 +1,5 @@
 // The parade that's open, its history, and which of its formations is being looked at.
+import browser
 import storage
 import extra/sortable
 import extra/undo
@@ -104,6 +105,17 @@ pub fn has_own_work() -> Bool { @parade != sample.parade() and @parade != Parade
 pub fn replace_parade(other: Parade) {
   change(it => it = other)
   select(other.formations[0].id)
+}
+
+// A field is saved by its `change`, which the browser doesn't send when the page goes away. A phone
+// may discard a hidden tab without a `pagehide`.
+task save_typing_on_leaving {
+  loop {
+    await Window.wait_for(["pagehide", "visibilitychange"])
+    if document.active_element?.as<HTMLInputElement>() is some(field) and field.type == "text" {
+      _ = await field.dispatch_event(Event("change", bubbles: true))
+    }
+  }
 }
 
 task warn_of_damage {

@@ -13,7 +13,7 @@ test "a name that's been typed is still there after a reload" {
 
 test "whatever is in any field is saved, however the page is left" {
   tab = open_parade(["Y", ".Y"])
-  helpers.select(tab, "Formation 2")
+  tab.press(".")
   fields = ["Section name", "Formation name", "Beats from Formation 1", "Tempo"]
   expect tab.count(css("input:not([type=range], [type=file])")) == fields.size
   field = fields[each(0..4)]
@@ -27,6 +27,6 @@ test "whatever is in any field is saved, however the page is left" {
   }
 
   later = open_tab("/")
-  helpers.select(later, if field == "Formation name" { "99" } else { "Formation 2" })
+  later.press(".")
   expect later.value(field) == "99"
 }
