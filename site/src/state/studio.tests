@@ -1,4 +1,5 @@
 // Nothing that the director makes is lost when the page goes away.
+import json
 import test_tabs { css, open_tab }
 import ../helpers { open_parade }
 
@@ -29,4 +30,11 @@ test "whatever is in any field is saved, however the page is left" {
   later = open_tab("/")
   later.press(".")
   expect later.value(field) == "99"
+}
+
+// A test can't kill its browser, so this looks in the one area that outlasts that.
+test "an edit is saved where a killed browser doesn't lose it" {
+  tab = open_tab("/")
+  tab.click("Add formation")
+  expect json.try_decode<Parade>(tab.stored(:unsent, "parade") else "")?.formations.size == 6
 }
