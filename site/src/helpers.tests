@@ -1,13 +1,13 @@
 // Steps and questions that the page tests share.
 import json
-import test_tabs { BrowserTab, css, open_blank_tab, wait }
+import test_tabs { BrowserTab, css, open_tab, wait }
 import ./rules/helpers { parade_of }
 
 // Opens the page on these pictures, at a step a beat and with four beats for each change.
 pub fn open_parade(pictures: [Str]) -> BrowserTab {
-  tab = open_blank_tab()
-  tab.store(:local, "parade", json.encode(parade_of(pictures)))
-  tab.visit("/")
+  tab = open_tab("/")
+  tab.store(:unsent, "parade", json.encode(parade_of(pictures)))
+  tab.reload()
   wait(200ms)
   tab
 }

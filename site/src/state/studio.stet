@@ -16,8 +16,12 @@ data Version { parade: Parade, selected_id: Int }
 var history = undo.History<Version>.new(max_steps: 200)
 var selected_id = 0
 
-// Undo would erase what another tab has done.
-live saved = storage.slot("parade", sample.parade(), on.outside_change: @history.clear())
+// Earlier versions of the page saved the parade here. It stands in until the next edit.
+live saved_earlier = storage.slot("parade", sample.parade())
+
+// Only :unsent outlasts a killed browser. Undo would erase what another tab has done.
+live saved =
+  storage.slot("parade", @saved_earlier.value, area: :unsent, on.outside_change: @history.clear())
 
 pub live parade = @saved.value
 pub live index = @parade.index_of(@selected_id) else 0
@@ -119,11 +123,8 @@ task save_typing_on_leaving {
 }
 
 task warn_of_damage {
-  run while @saved.is_unreadable
+  run while @saved.is_unreadable or (@saved.found is none and @saved_earlier.is_unreadable)
 
-  toasts.show(
-    "Your saved parade couldn't be read, so this is the sample.",
-    kind: :error,
-    duration: 0s,
-  )
+  shown = if @saved_earlier.found is none { "the sample" } else { "an older one" }
+  toasts.show("Your saved parade couldn't be read, so this is {shown}.", kind: :error, duration: 0s)
 }

@@ -1,7 +1,8 @@
 // Nothing that the director makes is lost when the page goes away.
 import json
-import test_tabs { css, open_tab }
+import test_tabs { BrowserTab, css, open_blank_tab, open_tab }
 import ../helpers { open_parade }
+import ../rules/helpers as rule_helpers { parade_of }
 
 with test_tabs
 
@@ -37,4 +38,27 @@ test "an edit is saved where a killed browser doesn't lose it" {
   tab = open_tab("/")
   tab.click("Add formation")
   expect json.try_decode<Parade>(tab.stored(:unsent, "parade") else "")?.formations.size == 6
+}
+
+fn open_earlier_parade() -> BrowserTab {
+  tab = open_blank_tab()
+  tab.store(:local, "parade", json.encode(parade_of(["YY"])))
+  tab.visit("/")
+  tab
+}
+
+test "a parade that an earlier version saved opens, and its edits are kept" {
+  tab = open_earlier_parade()
+  expect tab.is_visible("2 dancers")
+  tab.click("Add formation")
+  tab.reload()
+  expect tab.is_visible("2 dancers") and tab.count(css(".tile")) == 2
+}
+
+test "if the newer parade is damaged, the page says that it shows the older one" {
+  tab = open_earlier_parade()
+  tab.store(:unsent, "parade", `{"title":`)
+  tab.reload()
+  expect tab.is_visible("2 dancers")
+  expect tab.is_visible("Your saved parade couldn't be read, so this is an older one.")
 }

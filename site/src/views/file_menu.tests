@@ -1,4 +1,4 @@
-import test_tabs { BrowserTab, css, open_blank_tab, open_tab, wait }
+import test_tabs { BrowserTab, css, open_tab, wait }
 import ../helpers { open_parade, positions }
 
 with test_tabs
@@ -87,8 +87,8 @@ test "a file that isn't a parade changes nothing" {
 }
 
 test "if the saved parade is damaged, the page says why it shows the sample" {
-  tab = open_blank_tab()
-  tab.store(:local, "parade", `{"title":`)
-  tab.visit("/")
+  tab = open_tab("/")
+  tab.store(each(:local, :unsent), "parade", `{"title":`)
+  tab.reload()
   expect tab.is_visible("Your saved parade couldn't be read, so this is the sample.")
 }
