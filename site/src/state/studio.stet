@@ -1,5 +1,6 @@
 // The parade that's open, its history, and which of its formations is being looked at.
 import browser
+import router
 import storage
 import extra/sortable
 import extra/undo
@@ -120,6 +121,12 @@ task save_typing_on_leaving {
       _ = await field.dispatch_event(Event("change", bubbles: true))
     }
   }
+}
+
+task guard_unsaved_work {
+  run while @saved.has_failed
+
+  await router.ask_before_leaving("This parade couldn't be saved. Leave without downloading it?")
 }
 
 task warn_of_damage {

@@ -63,19 +63,15 @@ test "if the newer parade is damaged, the page says that it shows the older one"
   expect tab.is_visible("Your saved parade couldn't be read, so this is an older one.")
 }
 
-// A test's tab answers no when the browser asks whether to leave.
-test "the page isn't left without a question while its edits can't be saved" {
+test "the browser asks before the page is left, just while its edits aren't saved" {
   tab = open_parade(["Y"])
   tab.set_storage_full(true)
   tab.click("Add formation")
   tab.click("Dismiss")
+  is_saved_later = each(false, true)
+  tab.set_storage_full(not is_saved_later)
   tab.click("Add formation")
   tab.reload()
-  expect tab.count(css(".tile")) == 3
-
-  // Once a save works, there's nothing to ask, and a reload starts Undo afresh.
-  tab.set_storage_full(false)
-  tab.click("Add formation")
-  tab.reload()
-  expect tab.count(css(".tile")) == 4 and tab.is_disabled("Undo")
+  expect tab.browser_messages().has("Leave site?") == not is_saved_later
+  expect tab.count(css(".tile")) == if is_saved_later { 3 } else { 1 }
 }
