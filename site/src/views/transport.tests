@@ -121,3 +121,11 @@ test "at a quicker pace, the slider still moves a count at a time" {
   expect on_avenue(tab) == "3.0, 0.0"
   expect tab.texts(css(".now")) == ["Formation 1 → Formation 2 Beat 1 of 4"]
 }
+
+test "a dancer can be followed with the keys alone" {
+  tab = open_parade(["/Y/G", "/..Y//G"])
+  for key in ["p", "p"] { tab.press(key) }
+  tab.focus("Back to painting")
+  for key in ["tab", "down", "down"] { tab.press(key) }
+  expect tab.is_visible("Following dancer 2, in green")
+}
