@@ -129,3 +129,32 @@ test "a dancer can be followed with the keys alone" {
   for key in ["tab", "down", "down"] { tab.press(key) }
   expect tab.is_visible("Following dancer 2, in green")
 }
+
+// All that the stage shows about the dancer who's followed.
+fn following(tab: BrowserTab) -> List<Text?> {
+  if tab.count(css(".spotlight")) == 0 { return [] }
+  [
+    tab.texts(css(".note")).join(""),
+    tab.attribute(css(".followed-route"), "d"),
+    tab.attribute(css(".spotlight"), "cx"),
+    tab.attribute(css(".spotlight"), "cy"),
+    tab.value("Dancer to follow"),
+  ]
+}
+
+test "the keys reach every dancer that a press does, and can let them go" {
+  tab = open_parade(["RPW/BGYY", "/RPW/BGYY"])
+  tab.type("Place in the show", each("1", "3"))
+  var by_keys = List<List<Text?>>()
+  for _ in 0..7 {
+    tab.press_in("Dancer to follow", "down")
+    by_keys.push(following(tab))
+  }
+
+  tab.press_in("Dancer to follow", "home")
+  expect following(tab).is_empty()
+  for i, seen in by_keys {
+    tab.click(css(".performers > :nth-child({i + 1})"))
+    expect not seen.is_empty() and following(tab) == seen
+  }
+}
