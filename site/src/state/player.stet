@@ -53,8 +53,10 @@ pub fn stop() {
   @followed = none
 }
 
-pub fn follow(dancer: Size) {
-  @followed = if @followed == dancer { none } else { dancer }
+pub fn follow(dancer: Size?) { @followed = dancer }
+
+pub fn toggle_following(dancer: Size) {
+  follow(if @followed == dancer { none } else { dancer })
 }
 
 pub fn toggle_routes() { @shows_routes = not @shows_routes }

@@ -23,7 +23,7 @@ pub view Performance(frame: Frame) {
         x={point.x}
         y={point.y}
         spin={spin}
-        on.pointerdown={player.follow(dancer)}
+        on.pointerdown={player.toggle_following(dancer)}
       />
     }
   </g>

@@ -10,8 +10,9 @@
 .frame { position: relative }
 
 .captions { position: absolute; inset: 0.5rem 0.75rem auto; display: flex; justify-content: space-between; align-items: start; gap: 0.5rem }
-.captions.below { inset: auto 0.75rem 0.5rem; justify-content: center }
+.captions.below { inset: auto 0.75rem 0.5rem; justify-content: center; align-items: center }
 .captions button { flex: none }
+.captions select { flex: none; width: auto; height: 1.9rem; min-height: 0; padding-block: 0; background-color: var(--card); font-size: 0.85rem }
 
 .caption { margin: 0; padding: 0.25rem 0.8rem; border-radius: 1rem; background: rgb(18 10 34 / 0.92); font-variant-numeric: tabular-nums }
 .caption b { margin-inline-end: 0.4rem }

@@ -60,5 +60,16 @@ view Captions(frame: Frame) {
         "Press a dancer to follow them"
       }
     </p>
+    <FollowField/>
   </div>
+}
+
+// The keyboard's way to follow a dancer. Typing the number on their card picks them.
+view FollowField() {
+  <select aria-label="Dancer to follow" value={player.followed} on.change={player.follow(value)}>
+    <option value="">"Nobody"</option>
+    for dancer, place in planning.show.cast key dancer {
+      <option value="{dancer}">"{dancer + 1} · {place.costume.label}"</option>
+    }
+  </select>
 }
