@@ -90,3 +90,9 @@ test "a change that's being planned after the cards have stopped doesn't hold th
   tab.click("Avenue")
   expect tab.texts(css(".change small")).last() == "planning…"
 }
+
+// On A4, a card's fourteenth change falls on a second sheet, away from its heading.
+test "the end of a long card says whose it is" {
+  tab = open_cards(List.filled(16, Str("YG")))
+  expect tab.has_text(css("article:last-child section:last-of-type"), "No. 2")
+}
