@@ -96,3 +96,15 @@ test "the end of a long card says whose it is" {
   tab = open_cards(List.filled(16, Str("YG")))
   expect tab.has_text(css("article:last-child section:last-of-type"), "No. 2")
 }
+
+test "wherever a sheet ends, each change on paper has its own dancer's number" {
+  tab = open_cards(["GYG/R", ".GYG/R", "R/GYG", "GGY//R"])
+  tab.type("Costume", each("All", "Green"))
+  tab.set_printing(true)
+  titles = tab.texts(css("article h2"))
+  expect titles.size >= 2
+  for i, title in titles {
+    owners = tab.texts(css("article:nth-child({i + 1}) section .owner"))
+    expect owners == List.filled(3, Text(title.cut_text(" · ").0))
+  }
+}
