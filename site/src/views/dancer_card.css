@@ -24,7 +24,11 @@ header span { margin-inline-start: auto; color: #5b526e; text-align: end }
 h2, h3, p { margin: 0; color: inherit }
 h2 { font-size: 1.1rem; white-space: nowrap }
 h3 { font-size: 0.875rem }
+.owner { float: right; margin-inline-start: 0.5rem; color: #5b526e; font-size: 0.68rem }
 .unfinished { font-weight: 700 }
+
+/* These have no number of their own, so they stay on a sheet with the last change. */
+.unfinished, footer { break-before: avoid; break-inside: avoid }
 
 section { display: grid; grid-template-columns: 3.1rem 1fr; gap: 0.6rem; padding-top: 0.45rem; border-top: 1px solid #ddd6e6; break-inside: avoid }
 section svg { width: 100%; height: auto; border-radius: 0.25rem; background: #f1ecf6 }

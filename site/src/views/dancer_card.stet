@@ -48,6 +48,8 @@ view Leg(change: Change, index: Size, dancer: Size) {
       </g>
     </svg>
     <div>
+      // A long card goes on to another sheet, away from its heading.
+      <small class="owner">"No. {dancer + 1}"</small>
       <h3>"{studio.parade.name_at(index + 1)}: go to {route.end().cell.label()}"</h3>
       <p class="summary">{card.summary(moves)}</p>
       <ol class="beats" style.--pace="{change.rhythm.pace}">
