@@ -158,3 +158,12 @@ test "the keys reach every dancer that a press does, and can let them go" {
     expect not seen.is_empty() and following(tab) == seen
   }
 }
+
+test "the end of the show doesn't blame a change that's still being planned" {
+  tab = open_parade(["Y", ".Y", "..Y", "...Y"])
+  tab.reload()
+  wait(1ms)
+  tab.type("Place in the show", "4")
+  expect tab.texts(css(".change small")) == ["✓ fits", "planning…", "planning…"]
+  expect tab.texts(css(".note")) == ["The change to Formation 3 is still being planned…"]
+}
