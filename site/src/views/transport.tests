@@ -167,3 +167,19 @@ test "the end of the show doesn't blame a change that's still being planned" {
   expect tab.texts(css(".change small")) == ["✓ fits", "planning…", "planning…"]
   expect tab.texts(css(".note")) == ["The change to Formation 3 is still being planned…"]
 }
+
+test "however far the planner has got, the end of the show agrees with the timeline" {
+  tab = open_parade(["Y", ".Y", "......Y", ".......Y", each("Y", "YY")])
+  tab.reload()
+  wait(1ms * each(1..=4))
+  tab.type("Place in the show", tab.attribute("Place in the show", "max") else "")
+  said = tab.texts(css(".change small"))
+  note = match said.find_where(verdict => verdict == "planning…" or verdict == "counts differ") {
+    none => "Press a dancer to follow them"
+    some(at) if said[at] == "planning…" =>
+      "The change to Formation {at + 2} is still being planned…"
+    some(at) => "The show stops here, since the change to Formation {at + 2} has no plan."
+  }
+
+  expect tab.texts(css(".note")) == [note]
+}
