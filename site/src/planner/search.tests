@@ -1,4 +1,6 @@
+import codec
 import random
+import sha256
 import ../rules/costume { Costume }
 import ../rules/helpers { drawn }
 
@@ -94,4 +96,35 @@ test "dancers who are shuffled in a corner are always planned" (
   var rng = random.new(seed), shuffled = copy order
   rng.shuffle(edit shuffled)
   expect planned(packed(order), packed(shuffled)).steps <= 20
+}
+
+// A short name for everyone's routes, which doesn't depend on the order that they're in.
+fn fingerprint(from: Picture, to: Picture) -> Text {
+  routes = planned(from, to).routes.map(route => route.cells.map(cell => cell.label()).join(" "))
+  codec.hex(sha256.sha256(routes.sorted().join("\n"))[..4])
+}
+
+fn scattered_fingerprint(dancers: Int, costumes: Int) -> Text {
+  var rng = random.new(1), from = packed(bands(dancers, costumes)), to = copy from
+  rng.shuffle(edit from.cells)
+  rng.shuffle(edit to.cells)
+  fingerprint(from, to)
+}
+
+fn bands_fingerprint(dancers: Int, costumes: Int) -> Text {
+  order = bands(dancers, costumes)
+  fingerprint(packed(order), packed(order.reversed()))
+}
+
+// A file holds no routes, so if this fails, reprinted cards will collide with those that people
+// hold. Scattered dancers show a change to the matching, and bands one to the haggling. The last
+// takes most of the work that's allowed.
+test "the planner gives the routes that it always has" {
+  set_time_limit(180s)
+  expect scattered_fingerprint(20, 2) == "3bd3308d"
+  expect scattered_fingerprint(77, 4) == "a6a425ad"
+  expect scattered_fingerprint(140, 1) == "fbf45a78"
+  expect scattered_fingerprint(140, 6) == "b64ed6f8"
+  expect bands_fingerprint(65, 3) == "d7ef70d7"
+  expect bands_fingerprint(208, 2) == "f0ece0bf"
 }
