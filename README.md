@@ -9,12 +9,22 @@ It's written in Stet, whose pages are experimental, and it has only been tried i
     stet test --thorough --scripts    # needs Chromium
     stet release                      # writes the site to site/dist
 
+## Open questions for the owner
+
+The first two would change the planner's answers, and the third is about that, so they're best settled before any cards are handed out.
+
+1. **May a change be told that it needs more time when it doesn't?** The planner doesn't always find the shortest plan, and no claim asks it to. Gold dancers going from A6, C4 and D2 to A1, C4 and D1 are asked for 7 beats at the default rhythm, though 6 are enough. Among scattered dancers, the plan was a step or two longer than the best matching's longest walk in 3% of changes with 2 dancers, and 25% with 140. A matching that keeps the longest walk short would help, but it would alter the cards of some saved parades.
+2. **May dancers brush as one follows another round a corner?** They come within 0.7 of a cell, and a skirt is drawn 0.82 wide. The sample has about a hundred such moments in each change. Forbidding them would make changes longer, and some crowded ones impossible.
+3. **Should a file hold its routes, and a card say which edition it's from?** Today the planner can't be improved without altering reprints. And an edit can change everyone's moves, with nothing on a card to tell the old set from the new.
+4. **Should the director be able to let the planner try for longer?** "No route found" says that it's too crowded, but only means that the planner gave up. It does so for two solid bands of 117 that trade places, which it can plan with 40% more work.
+5. **Should the page offer a saved parade that it can't read as a download?** Today it says so and opens another. The next edit moves the unreadable text to the storage key "parade.unread", which only the browser's own tools can reach.
+
 ## Using it
 
 1. **Paint.** Pick a costume and drag across the grid. Tap a dancer in that costume to take them away.
 2. **Add a formation.** It starts as a copy of the selected one. *Move* and *Arrange as…* keep the counts. If you paint, each costume shows how many it has too many or too few.
 3. **Set the beats.** Each change says that it fits, how many beats it needs, or which counts differ.
-4. **Play.** *Routes* draws everyone's way, and pressing a dancer follows them.
+4. **Play.** *Routes* draws everyone's way, and pressing a dancer, or picking their number, follows them.
 5. **Print** from *Cards*, for everyone, one costume or one dancer.
 
 Press `?` for the keys.
@@ -28,6 +38,8 @@ Press `?` for the keys.
 - A change is accepted if it has a plan that fits in its beats.
 - The stage shows each dancer where their card puts them.
 - A card that's printed again, after a reload or from the downloaded file, matches those already handed out, as long as the parade hasn't been edited. A file holds no routes, so this relies on the planner giving the same answer each time.
+- The director's work isn't lost without a question. The browser keeps one parade, so the page asks before another replaces it, unless it's the untouched sample or blank. If edits couldn't be saved, the browser asks before the page is left.
+- Each edit is saved at once, where a killed browser doesn't lose it. A field that's being typed in is saved when the page is hidden or left.
 
 The brief left these open, so they're decisions:
 
@@ -36,7 +48,9 @@ The brief left these open, so they're decisions:
 - A dancer who arrives early holds their place in the formation.
 - A change that needs more time is played running over, at the set pace.
 - The show stops before a change that has no plan, and the cards stop before the first that isn't accepted. Both say so.
-- No cards are shown while the change that they'd stop at is still being planned, as it may be just after a reload.
+- No cards are shown while the change that they'd stop at is still being planned, as it may be just after a reload. A show that reaches that change ends there, and says that it's being planned.
+- A long card goes on to another sheet, so each of its changes has the dancer's number.
+- Undo lasts until the page is left or reloaded, or another tab edits the parade.
 - "Needs 14 beats" is for the plan that was found, and a shorter one may exist. Giving it those beats always gets it accepted, since a plan doesn't depend on its beats.
 - In a very crowded section, such as one with no empty cell, the planner may give up after several seconds. The change then says "No route found".
 
@@ -62,7 +76,9 @@ For every parade, however far the planner has got:
 
 It's also proved that *Move* keeps the counts (`stroke.stet`), and the compiler checks that the planner reads no clock and uses no unseeded random numbers.
 
-The proofs stop at these values, and none says what a view draws from them. Apart from judging a change and putting the show together, they're about calls that return, and don't rule out a panic. The claim that the page files each plan under its own formations also assumes that Stet's vars and tasks behave as its model says.
+And it's proved that the page opens another parade over this one only after the director has said yes to a question, or it has found no work of theirs to lose (`app.stet`, in site/src). What the question says, and what counts as their work, are only tested.
+
+The proofs stop at these values, and none says what a view draws from them. Apart from judging a change and putting the show together, they're about calls that return, and don't rule out a panic. The claims that the page files each plan under its own formations, and asks before replacing a parade, also assume that Stet's vars and tasks behave as its model says.
 
 ## What's checked as it runs
 
@@ -71,14 +87,14 @@ The proofs stop at these values, and none says what a view draws from them. Apar
 
 ## What's only tested
 
-- That the planner finds a plan, and a short one. It's tried on up to 140 scattered dancers, and on solid bands of up to 104 that trade places.
+- That the planner finds a plan, and a short one. Every claim would hold of one that always gave up. It's tried on up to 140 scattered dancers, and on solid bands of up to 104 that trade places.
 - That the page keeps planning until every change has an answer.
-- That a reprinted card matches. A crowded parade's 24 cards are compared after a reload, in a fresh browser from the downloaded file, and after many edits have been undone. They're also compared with a recording in site/src/views/handed_out, so a change to the planner that alters them fails a test.
+- That a reprinted card matches. A crowded parade's 24 cards are compared after a reload, in a fresh browser from the downloaded file, and after many edits have been undone. They're also compared with a recording in site/src/views/handed_out, and the routes of six more changes are pinned in site/src/planner/search.tests. A change to the planner that alters only other routes would pass.
 - Painting, the ready-made shapes, undo, saving and files.
 - How a step eases between its two cells, the camera's speed, and the beat in the caption.
 - All that the page draws and says, including the signs and words on the cards. One test reads the sample's 77 cards off the page and dances them, without using the rules' code. Two more measure the crowd on the stage against those cards, on every count and between counts.
 
-No test listens to the drums, or checks where a printout breaks between sheets.
+No test listens to the drums. Where a printout breaks between sheets, and what's left after the browser is killed, have only been checked by hand.
 
 ## The code
 
