@@ -2,6 +2,7 @@
 import json
 import test_tabs { BrowserTab, css, open_tab, wait }
 import ./rules/helpers { parade_of }
+import ./rules/picture { Picture }
 
 // Opens the page on these pictures, at a step a beat and with four beats for each change.
 pub fn open_parade(pictures: [Str]) -> BrowserTab {
@@ -9,6 +10,15 @@ pub fn open_parade(pictures: [Str]) -> BrowserTab {
   tab.store(:unsent, "parade", json.encode(parade_of(pictures)))
   tab.reload()
   wait(200ms)
+  tab
+}
+
+// Opens the page on one change, and selects it so that its report shows.
+pub fn open_change(from: Picture, to: Picture, beats: Int) -> BrowserTab {
+  tab = open_parade([from.lines().join("/"), to.lines().join("/")])
+  select(tab, "Formation 2")
+  tab.type(css("#beats"), "{beats}")
+  tab.press("enter")
   tab
 }
 

@@ -10,6 +10,19 @@ pub fn drawn(lanes: Str) -> Picture {
   Picture.from_lines(lanes.split('/').map(lane => Text(lane))) else panic("that isn't a picture")
 }
 
+// Reads a picture from where each costume's dancers stand, such as "A17 G9".
+pub fn placed(gold: Str, green: Str = "", blue: Str = "") -> Picture {
+  var picture = Picture.empty()
+  for i, labels in [gold, green, blue] {
+    for label in labels.words() {
+      rank = label[1..].to_int() else panic("that isn't a rank")
+      picture.paint(Cell { x: 21 - rank, y: Int(label[0] - 'A') }, Costume.all[i])
+    }
+  }
+
+  picture
+}
+
 // Builds a route from the x and y of each of its cells.
 pub fn route(costume: Costume, cells: [(Column, Lane)]) -> Route {
   Route { costume, cells: cells.map(((x, y)) => Cell { x, y }) }
