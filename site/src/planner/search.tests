@@ -2,7 +2,8 @@ import codec
 import random
 import sha256
 import ../rules/costume { Costume }
-import ../rules/helpers { drawn }
+import ../rules/helpers { drawn, placed }
+import ./matching { fewest_steps, least_effort }
 
 // Runs a whole search. Returns none if it gets stuck.
 fn find_plan(from: Picture, to: Picture) -> Plan? {
@@ -62,16 +63,72 @@ fn bands(dancers: Int, costumes: Int) -> List<Costume> {
   List.filled_by(dancers, i => Costume.all[i * costumes / dancers])
 }
 
+fn scattered(dancers: Int, costumes: Int, seed: u16) -> (Picture, Picture) {
+  var rng = random.new(seed), from = packed(bands(dancers, costumes)), to = copy from
+  rng.shuffle(edit from.cells)
+  rng.shuffle(edit to.cells)
+  (from, to)
+}
+
 type Crowd = Int where 0 <= it <= 140
 type Huddle = Int where 0 <= it <= 52
 type CostumeCount = Int where 1 <= it <= 6
 
 test "scattered dancers are always planned" (dancers: Crowd, costumes: CostumeCount, seed: u16) {
   set_time_limit(120s)
-  var rng = random.new(seed), from = packed(bands(dancers, costumes)), to = copy from
-  rng.shuffle(edit from.cells)
-  rng.shuffle(edit to.cells)
+  (from, to) = scattered(dancers, costumes, seed)
   expect planned(from, to).steps <= 32
+}
+
+type FullCrowd = Int where 0 <= it <= grid.cell_count
+type Handful = Int where 1 <= it <= 6
+
+test "a change is longer than the best matching's longest walk only after a collision" (
+  dancers: FullCrowd,
+  costumes: CostumeCount,
+  seed: u16,
+) {
+  set_time_limit(120s)
+  (from, to) = scattered(dancers, costumes, seed)
+  var search = Search(from, to)
+  expect search.traffic.steps == fewest_steps(from, to)
+  if not search.walkers.any(walker => search.traffic.collides(walker)) {
+    expect search.advance() is :found(plan) and plan.steps == fewest_steps(from, to)
+  }
+}
+
+test "within the longest walk of any costume, the walks start as short as they can be" (
+  each_costume: Handful,
+  costumes: CostumeCount,
+  seed: u16,
+) {
+  set_time_limit(120s)
+  (from, to) = scattered(each_costume * costumes, costumes, seed)
+  walks = Search(from, to).walkers.map(walker => {
+    Cell.from_index(walker.track[0]).distance(Cell.from_index(walker.track[walker.track.size - 1]))
+  })
+
+  expect walks.max() == fewest_steps(from, to)
+  expect walks.sum(walk => walk.pow(4)) == least_effort(from, to, fewest_steps(from, to))
+}
+
+test "these crowds in one costume get past each other in the fewest steps" {
+  set_time_limit(120s)
+  (from, to) = scattered(each(3, 12, 40, 77, 140), 1, u16(each(0..20)))
+  expect planned(from, to).steps == fewest_steps(from, to)
+}
+
+// Green and blue trade places along a lane, so one of them takes two steps more to go round.
+test "nobody is sent further when dancers who are in each other's way set the length" {
+  gap = each(1..=5)
+  plan = planned(
+    placed("A6 C4 D2", green: "M21", blue: "M{21 - gap}"),
+    placed("A1 C4 D1", green: "M{21 - gap}", blue: "M21"),
+  )
+
+  expect plan.steps == max(4, gap + 2)
+  keeps_their_place = plan.routes.any(route => route.cells.all(cell => cell.label() == "C4"))
+  expect keeps_their_place == (plan.steps > 4)
 }
 
 test "solid bands trade places" {
@@ -105,9 +162,7 @@ fn fingerprint(from: Picture, to: Picture) -> Text {
 }
 
 fn scattered_fingerprint(dancers: Int, costumes: Int) -> Text {
-  var rng = random.new(1), from = packed(bands(dancers, costumes)), to = copy from
-  rng.shuffle(edit from.cells)
-  rng.shuffle(edit to.cells)
+  (from, to) = scattered(dancers, costumes, 1)
   fingerprint(from, to)
 }
 

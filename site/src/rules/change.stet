@@ -1,5 +1,5 @@
 // A change sets a plan to the rhythm, and says where each dancer is on the avenue itself.
-import ./plan { Plan }
+import ./plan { Plan, Route, walks }
 import ./rhythm { Rhythm }
 
 pub const max_beats = 128
@@ -82,4 +82,22 @@ pub proof fn is_in_place_when_it_says(change: Change, dancer: Size, count: Size)
 
   spec end = change.plan.routes[dancer].end().cell
   claim change.spot(dancer, count) == Spot { x: end.x + change.rhythm.marched(count), y: end.y }
+}
+
+// No safe plan needs fewer beats than any one of its dancers would, walking straight to their place.
+pub proof fn needs_time_for_every_walk(change: Change, dancer: Size) {
+  require dancer < change.plan.routes.size
+
+  spec route = change.plan.routes[dancer]
+  spec walk = route.start().cell.distance(route.end().cell)
+  claim walk <= change.plan.steps and change.rhythm.beats_for(walk) <= change.needed()
+
+  goes_a_cell_a_step(route, change.plan.steps, change.plan.steps)
+}
+
+proof fn goes_a_cell_a_step(route: Route, steps: Size, done: Size) {
+  require walks(route, steps) and done <= steps
+  claim route.cells[0].distance(route.cells[done]) <= done
+
+  if done > 0 { goes_a_cell_a_step(route, steps, done - 1) }
 }
