@@ -9,16 +9,6 @@ It's written in Stet, whose pages are experimental, and it has only been tried i
     stet test --thorough --scripts    # needs Chromium
     stet release                      # writes the site to site/dist
 
-## Open questions for the owner
-
-The first two would change the planner's answers, and the third is about that, so they're best settled before any cards are handed out.
-
-1. **May a change be told that it needs more time when it doesn't?** The planner doesn't always find the shortest plan, and no claim asks it to. Gold dancers going from A6, C4 and D2 to A1, C4 and D1 are asked for 7 beats at the default rhythm, though 6 are enough. Among scattered dancers, the plan was a step or two longer than the best matching's longest walk in 3% of changes with 2 dancers, and 25% with 140. A matching that keeps the longest walk short would help, but it would alter the cards of some saved parades.
-2. **May dancers brush as one follows another round a corner?** They come within 0.7 of a cell, and a skirt is drawn 0.82 wide. The sample has about a hundred such moments in each change. Forbidding them would make changes longer, and some crowded ones impossible.
-3. **Should a file hold its routes, and a card say which edition it's from?** Today the planner can't be improved without altering reprints. And an edit can change everyone's moves, with nothing on a card to tell the old set from the new.
-4. **Should the director be able to let the planner try for longer?** "No route found" says that it's too crowded, but only means that the planner gave up. It does so for two solid bands of 117 that trade places, which it can plan with 40% more work.
-5. **Should the page offer a saved parade that it can't read as a download?** Today it says so and opens another. The next edit moves the unreadable text to the storage key "parade.unread", which only the browser's own tools can reach.
-
 ## Using it
 
 1. **Paint.** Pick a costume and drag across the grid. Tap a dancer in that costume to take them away.
@@ -36,6 +26,7 @@ Press `?` for the keys.
 - No two dancers share a cell or pass through each other. One may step into a cell as another leaves it.
 - Nobody exceeds the pace.
 - A change is accepted if it has a plan that fits in its beats.
+- Unless dancers get in each other's way, a change asks for the fewest beats that any safe plan needs. Where they do, it may last longer, and the shortest plan isn't promised.
 - The stage shows each dancer where their card puts them.
 - A card that's printed again, after a reload or from the downloaded file, matches those already handed out, as long as the parade hasn't been edited. A file holds no routes, so this relies on the planner giving the same answer each time.
 - The director's work isn't lost without a question. The browser keeps one parade, so the page asks before another replaces it, unless it's the untouched sample or blank. If edits couldn't be saved, the browser asks before the page is left.
@@ -45,14 +36,21 @@ The brief left these open, so they're decisions:
 
 - The section is 21 ranks by 13 lanes, and routes stay inside it. A step is one cell forward, back, left or right. There are six costumes, up to 16 formations, and 1 to 128 beats for a change.
 - **The march counts toward the pace.** The pace is 1, 2 or 3 steps a beat. Every 2, 4 or 8 beats, everyone spends one of those steps going forward together. Each change is counted from 1, and marches on its first beat.
+- **Who goes where.** Dancers are matched to places so that the longest walk, over all costumes, is as short as it can be. Within that length, everyone's walks are kept short, and several short ones are preferred to one long one. So nobody is sent further when it saves the change no steps.
+- Dancers are in each other's way if the walks that they were matched to collide, even where another matching's wouldn't. If that lengthens the change enough for a matching with shorter walks, the planner goes over to that one.
+- Skirts may brush as one dancer follows another round a corner.
 - A dancer who arrives early holds their place in the formation.
 - A change that needs more time is played running over, at the set pace.
 - The show stops before a change that has no plan, and the cards stop before the first that isn't accepted. Both say so.
 - No cards are shown while the change that they'd stop at is still being planned, as it may be just after a reload. A show that reaches that change ends there, and says that it's being planned.
 - A long card goes on to another sheet, so each of its changes has the dancer's number.
+- For now a file holds no routes, and a card has no edition.
+- A saved parade that can't be read stays as it is, with no download. The page says so and opens another, and the next edit moves the unreadable text to the storage key "parade.unread".
+- With a mirror on, tapping a dancer away clears the mirrored cell too, whatever its costume, as the eraser does.
 - Undo lasts until the page is left or reloaded, or another tab edits the parade.
 - "Needs 14 beats" is for the plan that was found, and a shorter one may exist. Giving it those beats always gets it accepted, since a plan doesn't depend on its beats.
 - In a very crowded section, such as one with no empty cell, the planner may give up after several seconds. The change then says "No route found".
+- There's no "try longer". The same two formations always get the same answer.
 
 ## What's proved
 
@@ -63,6 +61,7 @@ For every plan, at every pace and march:
 - It starts with exactly the dancers of one formation and ends with exactly those of the next, each in one costume. So no plan joins formations whose counts differ. (`plan.stet`)
 - On the avenue itself, with the march included, two dancers are never in one cell, never trade cells, and never meet halfway through a step. Nobody covers more cells in a beat than the pace. (`change.stet`)
 - The section advances in every change, and everyone is in their place from the beat that it says it needs. An accepted change ends within its beats. (`change.stet`)
+- It needs at least the beats that any one of its dancers would, walking straight to their place. (`change.stet`)
 - The beats that a change asks for are the fewest that hold its plan, and never more than 128. It's accepted just when it has that many. (`rhythm.stet`, `change.stet`, `rehearsal.stet`)
 
 For every parade, however far the planner has got:
@@ -87,9 +86,10 @@ The proofs stop at these values, and none says what a view draws from them. Apar
 
 ## What's only tested
 
-- That the planner finds a plan, and a short one. Every claim would hold of one that always gave up. It's tried on up to 140 scattered dancers, and on solid bands of up to 104 that trade places.
+- That the planner finds a plan. Every claim would hold of one that always gave up. It's tried on up to 140 scattered dancers, and on solid bands of up to 104 that trade places.
+- That a change asks for the fewest beats, and keeps the walks short. The matching's longest walk is compared with a plain model's for up to 273 dancers, and its other walks with every possible matching for up to six in each costume. A hundred scattered crowds in one costume are planned in just that many steps.
 - That the page keeps planning until every change has an answer.
-- That a reprinted card matches. A crowded parade's 24 cards are compared after a reload, in a fresh browser from the downloaded file, and after many edits have been undone. They're also compared with a recording in site/src/views/handed_out, and the routes of six more changes are pinned in site/src/planner/search.tests. A change to the planner that alters only other routes would pass.
+- That a reprinted card matches. A crowded parade's 24 cards are compared after a reload, in a fresh browser from the downloaded file, and after many edits have been undone. They're also compared with a recording in site/src/views/handed_out, and the routes of eight more changes are pinned in site/src/planner/search.tests. A change to the planner that alters only other routes would pass.
 - Painting, the ready-made shapes, undo, saving and files.
 - How a step eases between its two cells, the camera's speed, and the beat in the caption.
 - All that the page draws and says, including the signs and words on the cards. One test reads the sample's 77 cards off the page and dances them, without using the rules' code. Two more measure the crowd on the stage against those cards, on every count and between counts.

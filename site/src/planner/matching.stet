@@ -1,4 +1,4 @@
-// The planner's first guess at who goes where, which ignores who's in the way.
+// The planner's guesses at who goes where, which ignore who's in the way.
 import graph
 import ../rules/costume { Costume }
 import ../rules/grid { Cell }
@@ -6,21 +6,49 @@ import ../rules/picture { Picture, Place }
 
 pub data Trip { start: Place, goal: Cell }
 
-// Gives each dancer a place of their own costume. The pictures' counts have to match.
-pub fn match_dancers(from: Picture, to: Picture) -> List<Trip> {
+// Gives each dancer a place of their own costume.
+pub data Matching { trips: List<Trip> }
+
+pub fn Matching.longest_walk(self) -> Int {
+  @trips.map(trip => trip.start.cell.distance(trip.goal)).max() else 0
+}
+
+const corner_to_corner = (grid.length - 1) + (grid.width - 1)
+
+// This is more than a whole section's trips can cost, so it's only paid if there's no other way.
+const too_far_cost = grid.cell_count * corner_to_corner.pow(4) + 1
+
+// The first matching is the cheapest of all, and each of the others is the cheapest that's quicker
+// than the one before it. None is quicker than the last. The pictures' counts have to match.
+pub fn ever_quicker(from: Picture, to: Picture) -> List<Matching> {
+  var matchings = List<Matching>(), limit = corner_to_corner
+  while limit >= 0 {
+    matching = cheapest_within(from, to, limit) else break
+    limit = matching.longest_walk() - 1
+    matchings.push(matching)
+  }
+
+  matchings
+}
+
+// Returns none if someone has to walk further than the limit.
+fn cheapest_within(from: Picture, to: Picture, limit: Int) -> Matching? {
   var trips = List<Trip>()
   for costume in Costume.all {
     starts = from.places().filter(place => place.costume == costume)
     goals = to.places().filter(place => place.costume == costume)
-    costs = starts.flat_map(start => goals.map(goal => cost(start.cell, goal.cell)))
+    costs = starts.flat_map(start => goals.map(goal => cost(start.cell.distance(goal.cell), limit)))
     for i, chosen in graph.min_cost_assignment(starts.size, goals.size, costs) {
       goal = goals[chosen else panic("the counts don't match")]
+      if starts[i].cell.distance(goal.cell) > limit { return none }
       trips.push(Trip { start: starts[i], goal: goal.cell })
     }
   }
 
-  trips
+  Matching { trips }
 }
 
-// A change lasts as long as its longest trip, so one long trip costs more than many short ones.
-fn cost(start: Cell, goal: Cell) -> u32 { u32(start.distance(goal).pow(4)) }
+// One long walk costs more than many short ones.
+fn cost(walk: Int, limit: Int) -> u32 {
+  u32(if walk > limit { too_far_cost } else { walk.pow(4) })
+}

@@ -1,18 +1,18 @@
-// Plans a change by negotiation. Everyone starts on the straight way to their match. In each round,
-// those who collide choose again, and the cells that they fought over get dearer. If that stops
-// helping, the change is given one more step.
+// Plans a change by negotiation. Everyone starts on the straight way to their place in the quickest
+// matching. In each round, those who collide choose again, and the cells that they fought over get
+// dearer. If that stops helping, the change is given one more step.
 import random
 import ../rules/grid { Cell, CellIndex }
 import ../rules/picture { Picture }
 import ../rules/plan { Plan, Route }
 import ../rules/rhythm { Steps, max_steps }
-import ./matching { Trip }
+import ./matching { Matching, Trip }
 import ./routing
 import ./traffic { Track, Traffic, Walker }
 
-// The search gives up when the change has `max_steps`, or when it has routed this many steps in
-// all. Neither depends on a clock, and the dice are seeded, so the same two pictures always get the
-// same answer. A reprinted card relies on that.
+// The search gives up when the change has `max_steps`, or when it has routed this many steps for
+// its last matching. Neither depends on a clock, and the dice are seeded, so the same two pictures
+// always get the same answer. A reprinted card relies on that.
 const max_work = 3_000_000
 
 // How many rounds may pass with no fewer collisions, before a step is added.
@@ -23,13 +23,16 @@ pub type Progress = searching | found(Plan) | stuck
 pub type Search {
   pub readonly from: Picture,
   pub readonly to: Picture,
+  // The matchings that have shorter walks but need more steps, with the quickest last.
+  fallbacks: List<Matching>,
   walkers: List<Walker>,
   traffic: Traffic,
   fewest_colliding: Int,
   idle_rounds: Int = 0,
   // Dancers who always chose in the same order could dodge each other in the same way forever.
   dice: random.Rng = random.new(1),
-  pub readonly work: Int = 0,
+  pub readonly work: Int,
+  work_limit: Int,
 }
 
 // The pictures' counts have to match.
@@ -38,11 +41,34 @@ pub fn Search.new(from: Picture, to: Picture) -> Search {
   claim never uses Clock
   claim never uses Random
 
-  trips = matching.match_dancers(from, to)
-  steps = trips.map(trip => trip.start.cell.distance(trip.goal)).max() else 0
-  walkers =
-    trips.map(trip => Walker { costume: trip.start.costume, track: straight_track(trip, steps) })
-  Search { from, to, traffic: Traffic(steps, walkers), fewest_colliding: walkers.size, walkers }
+  start_on_quickest(from, to, matching.ever_quicker(from, to), 0)
+}
+
+// Each matching gets fresh dice and its own allowance of work, so trying a quicker one first can't
+// spoil its chances.
+fn start_on_quickest(
+  take from: Picture,
+  take to: Picture,
+  take matchings: List<Matching>,
+  work: Int,
+) -> Search {
+  quickest = matchings.pop() else panic("there's always a matching")
+  steps = quickest.longest_walk()
+  walkers = quickest.trips.map(trip => Walker {
+    costume: trip.start.costume,
+    track: straight_track(trip, steps),
+  })
+
+  Search {
+    from,
+    to,
+    fallbacks: matchings,
+    traffic: Traffic(steps, walkers),
+    fewest_colliding: walkers.size,
+    walkers,
+    work,
+    work_limit: work + max_work,
+  }
 }
 
 fn straight_track(trip: Trip, steps: Size) -> Track {
@@ -69,12 +95,15 @@ pub fn Search.advance(edit self) -> Progress {
 
   colliding = @walkers.count(walker => @traffic.collides(walker))
   if colliding == 0 { return :found(@finish()) }
-  if @work > max_work { return :stuck }
+  if @work > @work_limit { return @fall_back() }
 
   @idle_rounds = if colliding < @fewest_colliding { 0 } else { @idle_rounds + 1 }
   @fewest_colliding = min(@fewest_colliding, colliding)
   if @idle_rounds > patience {
     if @traffic.steps == max_steps { return :stuck }
+
+    // Once there's time for a matching with shorter walks, the longer ones save nothing.
+    if @fallbacks.last()?.longest_walk() == @traffic.steps + 1 { return @fall_back() }
     @add_step()
   }
 
@@ -87,6 +116,13 @@ pub fn Search.advance(edit self) -> Progress {
     @reroute(i, routing.haggling_price)
   }
 
+  :searching
+}
+
+// Starts again on the next matching, if there is one.
+fn Search.fall_back(edit self) -> Progress {
+  if @fallbacks.is_empty() { return :stuck }
+  self = start_on_quickest(@from, @to, @fallbacks, @work)
   :searching
 }
 

@@ -6,8 +6,9 @@ import ../rules/helpers { drawn, placed }
 import ./matching { fewest_steps, least_effort }
 
 // Runs a whole search. Returns none if it gets stuck.
-fn find_plan(from: Picture, to: Picture) -> Plan? {
-  var search = Search(from, to)
+fn find_plan(from: Picture, to: Picture) -> Plan? { run_to_the_end(Search(from, to)) }
+
+fn run_to_the_end(take search: Search) -> Plan? {
   loop {
     match search.advance() {
       :searching => {}
@@ -118,6 +119,23 @@ test "these crowds in one costume get past each other in the fewest steps" {
   expect planned(from, to).steps == fewest_steps(from, to)
 }
 
+test "trying quicker matchings first gives a shorter plan, or else the very same one" {
+  set_time_limit(120s)
+  (from, to) = scattered(140, 2, u16(each(0..50)))
+  cheapest = matching.ever_quicker(from, to)[..1]
+  plain =
+    run_to_the_end(start_on_quickest(from, to, cheapest, 0)) else panic("the search got stuck")
+  plan = planned(from, to)
+  expect plan.steps < plain.steps or plan.routes == plain.routes
+}
+
+test "running out of work on a quicker matching doesn't end the search" {
+  (from, to) = scattered(140, 2, 12)
+  var search = Search(from, to)
+  search.work_limit = 0
+  expect run_to_the_end(search)?.routes == planned(from, to).routes
+}
+
 // Green and blue trade places along a lane, so one of them takes two steps more to go round.
 test "nobody is sent further when dancers who are in each other's way set the length" {
   gap = each(1..=5)
@@ -161,8 +179,8 @@ fn fingerprint(from: Picture, to: Picture) -> Text {
   codec.hex(sha256.sha256(routes.sorted().join("\n"))[..4])
 }
 
-fn scattered_fingerprint(dancers: Int, costumes: Int) -> Text {
-  (from, to) = scattered(dancers, costumes, 1)
+fn scattered_fingerprint(dancers: Int, costumes: Int, seed: u16 = 1) -> Text {
+  (from, to) = scattered(dancers, costumes, seed)
   fingerprint(from, to)
 }
 
@@ -182,4 +200,10 @@ test "the planner gives the routes that it always has" {
   expect scattered_fingerprint(140, 6) == "b64ed6f8"
   expect bands_fingerprint(65, 3) == "d7ef70d7"
   expect bands_fingerprint(208, 2) == "f0ece0bf"
+}
+
+test "it does so too where a quicker matching is used, and where one is given up" {
+  set_time_limit(120s)
+  expect scattered_fingerprint(140, 2, seed: 10) == "07e3c9a7"
+  expect scattered_fingerprint(140, 2, seed: 12) == "13b590b6"
 }

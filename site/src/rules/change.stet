@@ -84,7 +84,7 @@ pub proof fn is_in_place_when_it_says(change: Change, dancer: Size, count: Size)
   claim change.spot(dancer, count) == Spot { x: end.x + change.rhythm.marched(count), y: end.y }
 }
 
-// No safe plan needs fewer beats than any one of its dancers would, walking straight to their place.
+// No safe plan needs fewer beats than any one of its dancers would on the straight way.
 pub proof fn needs_time_for_every_walk(change: Change, dancer: Size) {
   require dancer < change.plan.routes.size
 
