@@ -21,6 +21,8 @@ test "two dancers both walk 15 steps, rather than one of them 17" {
 test "a beat short, they ask for just that beat" {
   tab = open_change(placed("A17 G9"), placed("C20 L21"), 19)
   expect tab.texts(css(".change small")) == ["needs 20"]
+  expect tab.texts(css(".report p"))
+    == ["Needs more time. The shortest plan found takes 20 beats, and it has 19."]
   tab.click("Give it 20 beats")
   expect tab.texts(css(".report")) == ["Accepted. Everyone is in place after 20 of 20 beats."]
 }

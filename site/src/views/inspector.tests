@@ -1,5 +1,6 @@
 import test_tabs { css, wait }
-import ../helpers { drag_through, open_parade, select }
+import ../helpers { drag_through, open_change, open_parade, select }
+import ../rules/helpers as pictures { drawn }
 
 with test_tabs
 
@@ -7,7 +8,7 @@ test "a change that needs more time is accepted with the beats that it asks for,
   tab = open_parade(["Y", "....Y"])
   select(tab, "Formation 2")
   expect tab.texts(css(".report p"))
-    == ["Needs more time. At this pace it takes 6 beats, and it has 4."]
+    == ["Needs more time. The shortest plan found takes 6 beats, and it has 4."]
   tab.click("Give it 6 beats")
   tab.click("One beat more")
   expect tab.texts(css(".report")) == ["Accepted. Everyone is in place after 6 of 7 beats."]
@@ -61,6 +62,30 @@ test "mismatched counts are reported on both sides, until they're painted right"
   drag_through(tab, [(3, 0)])
   wait(100ms)
   expect tab.texts(css(".report")) == ["Accepted. Everyone keeps their place and marches on."]
+}
+
+const gave_up = "No route found. The planner gave up, though there may be one. Leave more cells empty, or add a formation in between."
+
+// Two solid bands at the back of the section, each this many ranks deep, trade places in 64 beats.
+fn report_on_bands(ranks: Int) -> List<Text> {
+  tab = open_change(
+    drawn(List.filled(13, "Y".repeat(ranks) + "G".repeat(ranks)).join("/")),
+    drawn(List.filled(13, "G".repeat(ranks) + "Y".repeat(ranks)).join("/")),
+    64,
+  )
+
+  wait(5s)
+  tab.texts(css(".report"))
+}
+
+test "two bands of 104 that trade places are accepted" {
+  set_time_limit(180s)
+  expect report_on_bands(8) is [report] and report.starts_with("Accepted.")
+}
+
+test "two bands of 117, who can get past each other, aren't told that they can't" {
+  set_time_limit(180s)
+  expect report_on_bands(9) is [report] and (report == gave_up or report.starts_with("Accepted."))
 }
 
 // Every cell is taken, by a block of one costume behind a block of another.
