@@ -1,4 +1,4 @@
-import test_tabs { css, wait }
+import test_tabs { BrowserTab, css, wait }
 import ../helpers { drag_through, open_change, open_parade, select }
 import ../rules/helpers as pictures { drawn }
 
@@ -99,7 +99,33 @@ test "a change that's too crowded to plan is reported, and can't be played" {
   select(tab, "Formation 2")
   expect tab.is_visible("Planning everyone's steps…")
   wait(5s)
-  expect tab.texts(css(".report b")) == ["No route found."] and tab.is_disabled("Play")
+  expect tab.texts(css(".report")) == [gave_up] and tab.is_disabled("Play")
+  expect tab.texts(css(".transport .hint")) == ["The first change can't be played yet."]
+}
+
+// Each line that shows with the second change selected, at the end of the show, and with the cards.
+fn all_that_is_said(tab: BrowserTab) -> List<Text> {
+  select(tab, "Formation 3")
+  var said = tab.screen()
+  tab.type("Place in the show", "4")
+  said.add("\n{tab.screen()}")
+  tab.click("Cards")
+  tab.type("Dancer number", "1")
+  said.add("\n{tab.screen()}")
+  tab.click("Avenue")
+  said.lines().map(line => Text(line))
+}
+
+test "all that the page says once the planner gives up is that no route was found" {
+  set_time_limit(180s)
+  tab = open_parade([full_section("Y", "G"), full_section("Y", "G"), full_section("G", "Y")])
+  while_planning = all_that_is_said(tab)
+  wait(5s)
+  news = all_that_is_said(tab).filter(line => not while_planning.has(line))
+  expect news.filter(line => not line.contains("found")) == []
+  expect news.has(gave_up)
+  expect news.has("The show stops here, since no route was found for the change to Formation 3.")
+  expect tab.texts(css(".change small")) == ["✓ fits", "no route found"]
 }
 
 test "an edit that's made while the planner is busy is planned in its place" {
