@@ -48,8 +48,8 @@ The brief left these open, so they're decisions:
 - A saved parade that can't be read stays as it is, with no download. The page says so and opens another, and the next edit moves the unreadable text to the storage key "parade.unread".
 - With a mirror on, tapping a dancer away clears the mirrored cell too, whatever its costume, as the eraser does.
 - Undo lasts until the page is left or reloaded, or another tab edits the parade.
-- "Needs 14 beats" is for the plan that was found, and a shorter one may exist. Giving it those beats always gets it accepted, since a plan doesn't depend on its beats.
-- In a very crowded section, such as one with no empty cell, the planner may give up after several seconds. The change then says "No route found".
+- "Needs 14" is for the shortest plan that was found, and the report says so. Giving it those beats always gets it accepted, since a plan doesn't depend on its beats.
+- In a very crowded section, such as one with no empty cell, the planner may give up after several seconds. The change then says "No route found", and that there may be one. Nothing on the page says that there's no way through.
 - There's no "try longer". The same two formations always get the same answer.
 
 ## What's proved
@@ -66,7 +66,7 @@ For every plan, at every pace and march:
 
 For every parade, however far the planner has got:
 
-- **The verdicts.** A change is called mismatched just when some costume's counts differ, and its report has each such costume once, with the counts before and after. It says "no route" only if the planner gave up, and "planning" only until it has answered. (`rehearsal.stet`, `headcount.stet`)
+- **The verdicts.** A change is called mismatched just when some costume's counts differ, and its report has each such costume once, with the counts before and after. It says "no route found" only if the planner gave up, and "planning" only until it has answered. (`rehearsal.stet`, `headcount.stet`)
 - **The cast** is exactly the dancers of the first formation, each once, numbered by costume and then from the front left. They keep their costumes, and each begins a change at the spot on the avenue where they ended the last. (`show.stet`)
 - **The show.** Each change joins its own two formations, with the later one's beats and the parade's rhythm. The show stops early only at a change that has no plan, and putting it together never panics. (`answers.stet`, `rehearsal.stet`)
 - **They agree.** A change is played just if it and all before it fit or need more time, and it's chosen for printing just if they all fit. It's played in the beats that it has, or if it's late, in those that it asks for. (`rehearsal.stet`)

@@ -72,7 +72,7 @@ pub fn judge(parade: Parade, index: Size, answers: Answers) -> Verdict {
 
   claim if result is :mismatched(found) { is_exact_report(found, before.picture, after.picture) }
 
-  // It says "no route" only if the planner gave up, and "planning" only until it has answered.
+  // It says "no route found" only if the planner gave up, and "planning" only until it answers.
   claim if result is :stuck { known is some(none) }
   claim if result is :planning { known is none }
 

@@ -86,7 +86,8 @@ view Report(verdict: Verdict) {
     </p>
     :late(needed) => {
       <p>
-        <b>"Needs more time."</b>" At this pace it takes {needed} beats, and it has {@allowed}."
+        <b>"Needs more time."</b>
+        " The shortest plan found takes {needed} beats, and it has {@allowed}."
       </p>
       <button class="small" on.click={studio.set_beats(needed)}>"Give it {needed} beats"</button>
     }
@@ -94,7 +95,7 @@ view Report(verdict: Verdict) {
     :planning => <p>"Planning everyone's steps…"</p>
     :stuck => <p>
       <b>"No route found."</b>
-      " It's too crowded to get past. Leave more cells empty, or add a formation in between."
+      " The planner gave up, though there may be one. Leave more cells empty, or add a formation in between."
     </p>
   }
 }

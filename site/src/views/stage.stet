@@ -52,6 +52,10 @@ view Captions(frame: Frame) {
     <p class="caption note">
       if @is_cut_short and planning.verdicts[@index + 1] is :planning {
         "The change to {studio.parade.name_at(@index + 2)} is still being planned…"
+      } else if @is_cut_short and planning.verdicts[@index + 1] is :stuck {
+        <span data-tone="bad">
+          "The show stops here, since no route was found for the change to {studio.parade.name_at(@index + 2)}."
+        </span>
       } else if @is_cut_short {
         <span data-tone="bad">
           "The show stops here, since the change to {studio.parade.name_at(@index + 2)} has no plan."

@@ -21,7 +21,7 @@
 .change { display: grid; grid-template-columns: 1fr; gap: 0.35rem; width: 5.4rem; padding: 0.5rem 0.3rem; text-align: center }
 .change.playing { border-radius: var(--radius); background: var(--accent) }
 .change b { color: var(--foreground); font-size: 0.85rem }
-.change small { color: inherit; font-size: 0.75rem; white-space: nowrap }
+.change small { color: inherit; font-size: 0.75rem; white-space: normal }
 .arrow { height: 0.6rem; margin: 0 0.3rem; background: currentColor; clip-path: polygon(0 40%, 86% 40%, 86% 0, 100% 50%, 86% 100%, 86% 60%, 0 60%) }
 
 /* The button stays in reach when the row scrolls, and its shadow hides what passes under it. */

@@ -94,7 +94,7 @@ fn summary(verdict: Verdict) -> Text {
     :late(needed) => "needs {needed}"
     :mismatched(_) => "counts differ"
     :planning => "planning…"
-    :stuck => "no route"
+    :stuck => "no route found"
   }
 }
 
