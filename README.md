@@ -36,7 +36,7 @@ The brief left these open, so they're decisions:
 
 - The section is 21 ranks by 13 lanes, and routes stay inside it. A step is one cell forward, back, left or right. There are six costumes, up to 16 formations, and 1 to 128 beats for a change.
 - **The march counts toward the pace.** The pace is 1, 2 or 3 steps a beat. Every 2, 4 or 8 beats, everyone spends one of those steps going forward together. Each change is counted from 1, and marches on its first beat.
-- **Who goes where.** Dancers are matched to places so that the longest walk, over all costumes, is as short as it can be. Within that length, everyone's walks are kept short, and several short ones are preferred to one long one. So nobody is sent further when it saves the change no steps.
+- **Who goes where.** Dancers are matched to places so that the longest walk, over all costumes, is as short as it can be. Within that length, everyone's walks are kept short, and several short ones are preferred to one long one. So nobody is matched to a further place when it saves the change no steps, though they may trade places or go round someone to avoid a collision.
 - Dancers are in each other's way if the walks that they were matched to collide, even where another matching's wouldn't. If that lengthens the change enough for a matching with shorter walks, the planner goes over to that one.
 - Skirts may brush as one dancer follows another round a corner.
 - A dancer who arrives early holds their place in the formation.
