@@ -16,6 +16,7 @@ It's written in Stet, whose pages are experimental, and it has only been tried i
 3. **Set the beats.** Each change says that it fits, how many beats it needs, or which counts differ.
 4. **Play.** *Routes* draws everyone's way, and pressing a dancer, or picking their number, follows them.
 5. **Print** from *Cards*, for everyone, one costume or one dancer.
+6. **Hand out.** That records the cards as an edition. From then on, an edit keeps the routes that it can, and the page says which cards to reprint. *Plan afresh* forgets all editions.
 
 Press `?` for the keys.
 
@@ -26,13 +27,25 @@ Press `?` for the keys.
 - No two dancers share a cell or pass through each other. One may step into a cell as another leaves it.
 - Nobody exceeds the pace.
 - A change is accepted if it has a plan that fits in its beats.
-- Unless dancers get in each other's way, a change asks for the fewest beats that any safe plan needs. Where they do, it may last longer, and the shortest plan isn't promised.
+- With no edition, and unless dancers get in each other's way, a change asks for the fewest beats that any safe plan needs. Where they do, it may last longer, and the shortest plan isn't promised.
 - The stage shows each dancer where their card puts them.
-- A card that's printed again, after a reload or from the downloaded file, matches those already handed out, as long as the parade hasn't been edited. A file holds no routes, so this relies on the planner giving the same answer each time.
+- A card that's printed again, after a reload or from the downloaded file, matches those already handed out, as long as the parade hasn't been edited. The latest edition is saved with its routes. Any other card relies on the planner giving the same answer each time.
 - The director's work isn't lost without a question. The browser keeps one parade, so the page asks before another replaces it, unless it's the untouched sample or blank. If edits couldn't be saved, the browser asks before the page is left.
 - Each edit is saved at once, where a killed browser doesn't lose it. A field that's being typed in is saved when the page is hidden or left.
 
-The brief left these open, so they're decisions:
+Once cards have been handed out:
+
+- If just the listed cards are reprinted, and everyone else dances the card they hold, they dance exactly the show on the stage.
+- Handing out changes nobody's steps, and a change that would be accepted with no edition is still accepted.
+- **Routes.** A route of the latest edition stands, in the change into the same formation, while both its ends hold its costume. The other dancers get short routes around those, within the change's beats. If the standing routes fit, none changes when nobody needs a new route, or when just one dancer does and can get round them. Otherwise few dancers are disturbed, though the fewest isn't promised.
+- Keeping routes comes before finishing early, but never before fitting. A late change asks for no more beats than it would with no edition, and those beats get it accepted.
+- Routes depend only on the parade and its latest edition, so moving a dancer back brings back the old cards.
+- **Numbers.** A dancer who starts in the same cell and costume keeps their number. The others of each costume, from the front left, take its leftover numbers, lowest first. Any more get new numbers, above all that were ever handed out. Numbers still left over are withdrawn.
+- **Marks.** A card is a "Draft", to be reprinted, if its dancer is new, or its start or its moves differ from the latest edition, beat for beat. Any other is marked with the edition in which it last changed. Until every change is accepted, all cards are drafts, and the page says that it can't tell what to reprint.
+- *Hand out* is enabled when there are cards, every change is accepted, and there's no edition yet or something to reprint or withdraw. *Plan afresh* asks first. Undo takes back either.
+- A file with a damaged or unsafe edition is refused. Older saves and files open with no edition.
+
+The brief and the tickets left these open, so they're decisions:
 
 - The section is 21 ranks by 13 lanes, and routes stay inside it. A step is one cell forward, back, left or right. There are six costumes, up to 16 formations, and 1 to 128 beats for a change.
 - **The march counts toward the pace.** The pace is 1, 2 or 3 steps a beat. Every 2, 4 or 8 beats, everyone spends one of those steps going forward together. Each change is counted from 1, and marches on its first beat.
@@ -44,7 +57,9 @@ The brief left these open, so they're decisions:
 - The show stops before a change that has no plan, and the cards stop before the first that isn't accepted. Both say so.
 - No cards are shown while the change that they'd stop at is still being planned, as it may be just after a reload. A show that reaches that change ends there, and says that it's being planned.
 - A long card goes on to another sheet, so each of its changes has the dancer's number.
-- For now a file holds no routes, and a card has no edition.
+- Beats are compared within each change, as a card numbers them. So moving beats from one change to another reprints every card.
+- A formation stays the same one when it's renamed, repainted or moved. One that's added is never taken for one that was deleted.
+- "New in edition 2" prints the cards that are marked so, and not those that have become drafts since.
 - A saved parade that can't be read stays as it is, with no download. The page says so and opens another, and the next edit moves the unreadable text to the storage key "parade.unread".
 - With a mirror on, tapping a dancer away clears the mirrored cell too, whatever its costume, as the eraser does.
 - Undo lasts until the page is left or reloaded, or another tab edits the parade.
