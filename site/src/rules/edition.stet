@@ -1,0 +1,72 @@
+// An edition is the cards as they were last handed out.
+import ./parade { max_formations }
+import ./show { Show }
+
+// A handed-out card's number, and the edition in which it last changed.
+pub data Stamp { number: Int, edition: Int }
+
+pub type Edition {
+  pub readonly number: Int,
+  // The highest dancer's number in this edition or any before it.
+  pub readonly highest: Int,
+  pub readonly show: Show,
+  // The formation that each change of the show leads into.
+  pub readonly formation_ids: List<Int>,
+  // One for each dancer of the show.
+  pub readonly stamps: List<Stamp>,
+}
+  claim is_sound(@number, @highest, @show, @formation_ids, @stamps)
+
+pub spec fn is_sound(
+  number: Int,
+  highest: Int,
+  show: Show,
+  formation_ids: [Int],
+  stamps: [Stamp],
+) -> Bool {
+  1 <= show.changes.size < max_formations
+    and (every change in show.changes { change.is_accepted() })
+    and formation_ids.size == show.changes.size
+    and formation_ids.all_distinct(id => id)
+    and 1 <= stamps.size == show.cast.size
+    and stamps.all_distinct(stamp => stamp.number)
+    and every stamp in stamps { 1 <= stamp.number <= highest and 1 <= stamp.edition <= number }
+}
+
+pub fn Edition.checked(
+  number: Int,
+  highest: Int,
+  show: Show,
+  formation_ids: [Int],
+  stamps: [Stamp],
+) -> Edition? {
+  claim (result is not none) == is_sound(number, highest, show, formation_ids, stamps)
+  claim if result is some(edition) {
+    edition.number == number
+      and edition.highest == highest
+      and edition.show == show
+      and edition.formation_ids == formation_ids
+      and edition.stamps == stamps
+  }
+
+  if show.changes.is_empty() or show.changes.size >= max_formations { return none }
+  if not show.changes.all(change => change.is_accepted()) { return none }
+  if formation_ids.size != show.changes.size or has_repeats(formation_ids) { return none }
+  if stamps.is_empty() or stamps.size != show.cast.size { return none }
+  if has_repeats(stamps.map(stamp => stamp.number)) { return none }
+  if not stamps.all(stamp => 1 <= stamp.number <= highest and 1 <= stamp.edition <= number) {
+    return none
+  }
+
+  Edition { number, highest, show, formation_ids, stamps }
+}
+
+fn has_repeats(values: [Int]) -> Bool {
+  claim result == not values.all_distinct(value => value)
+
+  for i, value in values {
+    if values[..i].has(value) { return true }
+  }
+
+  false
+}
