@@ -1,4 +1,5 @@
 // An edition is the cards as they were last handed out.
+import ./edition_file { SavedEdition }
 import ./parade { max_formations }
 import ./show { Show }
 
@@ -69,4 +70,12 @@ fn has_repeats(values: [Int]) -> Bool {
   }
 
   false
+}
+
+pub Edition is StandIn {
+  rejection = "must have a safe route for each dancer in each change, and a number of their own"
+
+  fn stand_in(self) -> SavedEdition { edition_file.write(self) }
+
+  fn from_stand_in(take saved: SavedEdition) -> Edition? { edition_file.read(saved) }
 }

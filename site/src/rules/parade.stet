@@ -1,6 +1,7 @@
 // The document that a director edits, and that's saved.
 import json { Json }
 import ./change { Beats }
+import ./edition { Edition }
 import ./picture { Picture }
 import ./rhythm { Rhythm }
 
@@ -17,6 +18,8 @@ pub data Parade is Json {
   formations: List<Formation>,
   rhythm: Rhythm = Rhythm {},
   tempo: Tempo = 130,
+  // The latest, if cards have been handed out.
+  edition: Edition? = none,
 }
   where 1 <= formations.size <= max_formations
     and formations.all(one => formations.count(other => other.id == one.id) == 1)
@@ -38,8 +41,12 @@ pub fn Parade.name_at(self, index: Size) -> Text {
 // The new formation starts as a copy of the one before it, so that their counts match.
 pub fn Parade.add_after(edit self, index: Size) {
   if @formations.size == max_formations { return }
+
+  // A deleted formation's id would bring its handed-out routes with it.
   var id = 1
-  while @index_of(id) is not none { id += 1 }
+  while @index_of(id) is not none or (@edition is some(edition) and edition.formation_ids.has(id)) {
+    id += 1
+  }
 
   // allow(slow-guard): There are at most sixteen ids to compare.
   @formations.insert(index + 1, Formation { id, name: "", picture: @formations[index].picture })

@@ -12,6 +12,20 @@ pub fn Route.start(self) -> Place { Place { cell: @cells[0], costume: @costume }
 
 pub fn Route.end(self) -> Place { Place { cell: @cells[@cells.size - 1], costume: @costume } }
 
+// How many steps pass before the dancer is in their place for good.
+pub fn Route.arrival(self) -> Size {
+  goal = @end().cell
+  last_away = @cells.find_last_where(cell => cell != goal) else return 0
+  last_away + 1
+}
+
+// The same walk, after which the dancer holds their place until this many steps have passed.
+pub fn Route.lasting(self, steps: Size) -> Route {
+  require steps >= @arrival()
+
+  Route { costume: @costume, cells: List.filled_by(steps + 1, step => @cells[min(step, @cells.size - 1)]) }
+}
+
 pub spec fn walks(route: Route, steps: Int) -> Bool {
   route.cells.size == steps + 1
     and every step in 0..steps { route.cells[step].distance(route.cells[step + 1]) <= 1 }
