@@ -2,6 +2,7 @@ import codec
 import random
 import sha256
 import ../rules/costume { Costume }
+import ../rules/grid
 import ../rules/helpers { drawn, placed }
 import ./matching { fewest_steps, least_effort }
 
@@ -71,11 +72,11 @@ fn scattered(dancers: Int, costumes: Int, seed: u16) -> (Picture, Picture) {
   (from, to)
 }
 
-type Crowd = Int where 0 <= it <= 140
+type Throng = Int where 0 <= it <= 140
 type Huddle = Int where 0 <= it <= 52
 type CostumeCount = Int where 1 <= it <= 6
 
-test "scattered dancers are always planned" (dancers: Crowd, costumes: CostumeCount, seed: u16) {
+test "scattered dancers are always planned" (dancers: Throng, costumes: CostumeCount, seed: u16) {
   set_time_limit(120s)
   (from, to) = scattered(dancers, costumes, seed)
   expect planned(from, to).steps <= 32
@@ -92,8 +93,8 @@ test "a change is longer than the best matching's longest walk only after a coll
   set_time_limit(120s)
   (from, to) = scattered(dancers, costumes, seed)
   var search = Search(from, to)
-  expect search.traffic.steps == fewest_steps(from, to)
-  if not search.walkers.any(walker => search.traffic.collides(walker)) {
+  expect search.crowd.traffic.steps == fewest_steps(from, to)
+  if not search.crowd.walkers.any(walker => search.crowd.traffic.collides(walker)) {
     expect search.advance() is :found(plan) and plan.steps == fewest_steps(from, to)
   }
 }
@@ -105,7 +106,7 @@ test "within the longest walk of any costume, the walks start as short as they c
 ) {
   set_time_limit(120s)
   (from, to) = scattered(each_costume * costumes, costumes, seed)
-  walks = Search(from, to).walkers.map(walker => {
+  walks = Search(from, to).crowd.walkers.map(walker => {
     Cell.from_index(walker.track[0]).distance(Cell.from_index(walker.track[walker.track.size - 1]))
   })
 

@@ -31,7 +31,9 @@ pub spec fn is_sound(
     and formation_ids.all_distinct(id => id)
     and 1 <= stamps.size == show.cast.size
     and stamps.all_distinct(stamp => stamp.number)
-    and every stamp in stamps { 1 <= stamp.number <= highest and 1 <= stamp.edition <= number }
+    and every stamp in stamps {
+      1 <= stamp.number <= highest and 1 <= stamp.edition <= number
+    }
 }
 
 pub fn Edition.checked(

@@ -23,7 +23,10 @@ pub fn Route.arrival(self) -> Size {
 pub fn Route.lasting(self, steps: Size) -> Route {
   require steps >= @arrival()
 
-  Route { costume: @costume, cells: List.filled_by(steps + 1, step => @cells[min(step, @cells.size - 1)]) }
+  Route {
+    costume: @costume,
+    cells: List.filled_by(steps + 1, step => @cells[min(step, @cells.size - 1)]),
+  }
 }
 
 pub spec fn walks(route: Route, steps: Int) -> Bool {

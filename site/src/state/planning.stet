@@ -35,9 +35,9 @@ fn search_in_turns(link: Link) -> Plan? {
 
   var search = Search(link.from, link.to), next_pause = 0
   loop {
-    if search.work >= next_pause {
+    if search.work() >= next_pause {
       await sleep(1ms)
-      next_pause = search.work + work_between_pauses
+      next_pause = search.work() + work_between_pauses
     }
 
     match search.advance() {

@@ -10,8 +10,8 @@ import ../rules/parade { Parade }
 import ../rules/sample
 import ../state/studio
 
-// The largest parade takes less than this with every step of its edition, so a file that's bigger is
-// something else.
+// The largest parade takes less than this with every step of its edition, so a file that's bigger
+// is something else.
 const max_file_size = 3_000_000
 
 pub view FileMenu() {
