@@ -50,7 +50,7 @@ pub fn Crowd.haggle(edit self) {
   var turns = List.filled_by(@walkers.size, i => i)
   @dice.shuffle(edit turns)
   for i in turns {
-    if not @traffic.collides(@walkers[i]) { continue }
+    if @walkers[i].is_pinned or not @traffic.collides(@walkers[i]) { continue }
     @traffic.hold_grudges(@walkers[i])
     if @dice.below(3) == 0 { @trade_goals(i) }
     @reroute(i, routing.haggling_price)
@@ -60,7 +60,7 @@ pub fn Crowd.haggle(edit self) {
 // Two dancers in one costume needn't get past each other. Each can finish the other's track.
 fn Crowd.trade_goals(edit self, i: Int) {
   for j in 0..@walkers.size {
-    if j == i or @walkers[j].costume != @walkers[i].costume { continue }
+    if j == i or @walkers[j].is_pinned or @walkers[j].costume != @walkers[i].costume { continue }
     step = first_meeting(@walkers[i].track, @walkers[j].track) else continue
     (mine, theirs) = (@walkers[i].track, @walkers[j].track)
     @replace_track(i, mine[..step] + theirs[step..])
@@ -93,6 +93,26 @@ fn Crowd.reroute(edit self, i: Int, collision_price: i32) {
   @work += @traffic.steps
 }
 
+pub fn Crowd.weigh_pins(edit self, weight: fn() -> i32) {
+  for edit walker in @walkers {
+    if walker.is_pinned { walker.weight = weight() }
+  }
+
+  @traffic = Traffic(@traffic.steps, @walkers)
+}
+
+// Lets the pinned dancers who are being hit choose like the others.
+pub fn Crowd.unpin_colliding(edit self) {
+  for edit walker in @walkers {
+    if not walker.is_pinned or not @traffic.collides(walker) { continue }
+    @traffic.remove(walker)
+    walker.is_pinned = false
+    walker.weight = 1
+    @traffic.add(walker)
+    @fewest_colliding = @walkers.size
+  }
+}
+
 // Forgets every quarrel, and gives the change this many steps, which are no fewer than it has.
 pub fn Crowd.start_over(edit self, steps: Steps) {
   for edit walker in @walkers {
@@ -109,6 +129,8 @@ pub fn Crowd.start_over(edit self, steps: Steps) {
 pub fn Crowd.tidy(edit self) {
   @start_over(@traffic.steps)
   for _ in 0..2 {
-    for i in 0..@walkers.size { @reroute(i, routing.forbidding_price) }
+    for i in 0..@walkers.size {
+      if not @walkers[i].is_pinned { @reroute(i, routing.forbidding_price) }
+    }
   }
 }

@@ -52,7 +52,7 @@ test "a dancer who is walled in gets out" {
 }
 
 // Fills the section from the back, a rank at a time.
-fn packed(costumes: [Costume]) -> Picture {
+pub fn packed(costumes: [Costume]) -> Picture {
   var picture = Picture.empty()
   for i, costume in costumes {
     picture.paint(Cell { x: i / grid.width, y: i % grid.width }, costume)
@@ -61,11 +61,11 @@ fn packed(costumes: [Costume]) -> Picture {
   picture
 }
 
-fn bands(dancers: Int, costumes: Int) -> List<Costume> {
+pub fn bands(dancers: Int, costumes: Int) -> List<Costume> {
   List.filled_by(dancers, i => Costume.all[i * costumes / dancers])
 }
 
-fn scattered(dancers: Int, costumes: Int, seed: u16) -> (Picture, Picture) {
+pub fn scattered(dancers: Int, costumes: Int, seed: u16) -> (Picture, Picture) {
   var rng = random.new(seed), from = packed(bands(dancers, costumes)), to = copy from
   rng.shuffle(edit from.cells)
   rng.shuffle(edit to.cells)

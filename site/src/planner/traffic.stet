@@ -7,8 +7,9 @@ import ../rules/rhythm { Steps }
 pub type Track = List<CellIndex>
 
 // A dancer gains weight with each collision, and the heavier they are, the more it costs to hit
-// them. So two who keep meeting turn to push someone else, who may have room to give way.
-pub data Walker { costume: Costume, track: Track, weight: i32 = 1 }
+// them. So two who keep meeting turn to push someone else, who may have room to give way. One who
+// is pinned keeps a handed-out route, and doesn't choose.
+pub data Walker { costume: Costume, track: Track, weight: i32 = 1, is_pinned: Bool = false }
 
 pub type Traffic {
   pub readonly steps: Steps,

@@ -1,9 +1,13 @@
 // What the planner has made of each pair of pictures that it was given.
 import ./picture { Picture }
-import ./plan { Plan }
+import ./plan { Plan, Route }
+import ./rhythm { Steps }
 
 // Two pictures that follow each other.
 pub data Link { from: Picture, to: Picture }
+
+// A change that has standing routes from an edition, and beats that have room for this many steps.
+pub data Repair { link: Link, standing: List<Route>, room: Steps }
 
 // An answer is none where the planner got stuck.
 pub type Answers { pub readonly known: Map<Link, Plan?> }
