@@ -1,11 +1,14 @@
 // Judges each change of a parade, and joins up as many as can be played.
-import ./answers { Answers, Link }
+import ./answers { Answers, Link, Repair }
 import ./card
 import ./change { Beats, Change }
 import ./costume { Costume }
 import ./headcount { Mismatch, is_exact_report }
 import ./parade { Parade }
+import ./plan { Plan }
+import ./rhythm { Steps, max_steps }
 import ./show { Show }
+import ./standing
 
 pub type Verdict =
   | accepted(needed: Int)
@@ -53,6 +56,83 @@ pub fn matching_links(parade: Parade) -> List<Link> {
   links.filter(link => headcount.mismatches(link.from, link.to).is_empty())
 }
 
+// How many steps the change's beats have room for.
+fn room_at(parade: Parade, index: Size) -> Steps {
+  require index + 1 < parade.formations.size
+
+  min(parade.rhythm.free_counts(parade.formations[index + 1].beats * parade.rhythm.pace), max_steps)
+}
+
+// The latest edition's plan for the change into the same formation.
+fn handed_out_at(parade: Parade, index: Size) -> read Plan? {
+  require index + 1 < parade.formations.size
+
+  some(edition) = parade.edition else return none
+  at = try edition.formation_ids.find(parade.formations[index + 1].id)
+  edition.show.changes[at].plan
+}
+
+// That plan, if neither of its pictures has been touched.
+fn untouched_at(parade: Parade, index: Size) -> read Plan? {
+  require index + 1 < parade.formations.size
+
+  some(plan) = handed_out_at(parade, index) else return none
+  if plan.from != parade.formations[index].picture { return none }
+  if plan.to != parade.formations[index + 1].picture { return none }
+  plan
+}
+
+// Returns none if the change wasn't handed out, or can be danced just as it was.
+fn repair_at(parade: Parade, index: Size) -> Repair? {
+  require index + 1 < parade.formations.size
+
+  some(handed_out) = handed_out_at(parade, index) else return none
+  (link, room) = (link_at(parade, index), room_at(parade, index))
+  if untouched_at(parade, index) is some(plan) and plan.steps <= room { return none }
+  Repair { link, standing: standing.routes(handed_out, link), room }
+}
+
+pub fn repairs(parade: Parade) -> List<Repair> {
+  List.filled_by(parade.formations.size - 1, index => repair_at(parade, index)).filter_map(it => it)
+}
+
+// The plan that the change is danced to. It's none until the planner has answered, and some(none)
+// if it gave up. Routes are kept if that fits in the beats, and otherwise it's planned afresh.
+fn answer_at(parade: Parade, index: Size, answers: Answers) -> Plan?? {
+  require index + 1 < parade.formations.size
+
+  if repair_at(parade, index) is some(repair) {
+    mended = try answers.mended.get(repair)
+    if mended is not none { return some(mended) }
+  } else if untouched_at(parade, index) is some(plan) {
+    return some(some(plan))
+  }
+
+  // A change that has lost some beats needn't ask for more than its cards take.
+  fresh = try answers.known.get(link_at(parade, index))
+  if untouched_at(parade, index) is some(plan) and plan.steps < (fresh?.steps else max_steps + 1) {
+    return some(some(plan))
+  }
+
+  some(fresh)
+}
+
+pub type Job = plan(Link) | mend(Repair)
+
+// What the planner has to do for the first change that's waiting for it.
+pub fn next_job(parade: Parade, answers: Answers) -> Job? {
+  for index in 0..parade.formations.size - 1 {
+    if judge(parade, index, answers) is not :planning { continue }
+    if repair_at(parade, index) is some(repair) and not answers.mended.has(repair) {
+      return :mend(repair)
+    }
+
+    return :plan(link_at(parade, index))
+  }
+
+  none
+}
+
 pub fn verdicts(parade: Parade, answers: Answers) -> List<Verdict> {
   claim result.size == parade.formations.size - 1
   claim every index, verdict in result { verdict == judge(parade, index, answers) }
@@ -64,7 +144,7 @@ pub fn judge(parade: Parade, index: Size, answers: Answers) -> Verdict {
   require index + 1 < parade.formations.size
   spec before = parade.formations[index]
   spec after = parade.formations[index + 1]
-  spec known = answers.known.get(link_at(parade, index))
+  spec known = answer_at(parade, index, answers)
   claim never panics
   claim (result is :mismatched(_)) == any costume: Costume {
     before.picture.count(costume) != after.picture.count(costume)
@@ -85,7 +165,7 @@ pub fn judge(parade: Parade, index: Size, answers: Answers) -> Verdict {
   link = link_at(parade, index)
   mismatches = headcount.mismatches(link.from, link.to)
   if not mismatches.is_empty() { return :mismatched(mismatches) }
-  answer = answers.known.get(link) else return :planning
+  answer = answer_at(parade, index, answers) else return :planning
   plan = answer else return :stuck
   change = Change { plan, rhythm: parade.rhythm, allowed: parade.formations[index + 1].beats }
   if change.is_accepted() { :accepted(change.needed()) } else { :late(change.needed()) }
@@ -98,7 +178,7 @@ spec fn is_change_at(change: Change, parade: Parade, index: Size, answers: Answe
     and change.plan.to == parade.formations[index + 1].picture
     and change.allowed == parade.formations[index + 1].beats
     and change.rhythm == parade.rhythm
-    and answers.known.get(link_at(parade, index)) is some(some(plan))
+    and answer_at(parade, index, answers) is some(some(plan))
     and change.plan.steps == plan.steps
 }
 
@@ -111,12 +191,12 @@ pub fn playable_show(parade: Parade, answers: Answers) -> Show {
 
   // It stops early only at a change that has no plan.
   claim if result.changes.size + 1 < parade.formations.size {
-    answers.known.get(link_at(parade, result.changes.size)) is not some(some(_))
+    answer_at(parade, result.changes.size, answers) is not some(some(_))
   }
 
   var show = Show(parade.formations[0].picture)
   for index in 0..parade.formations.size - 1 {
-    some(some(plan)) = answers.known.get(link_at(parade, index)) else break
+    some(some(plan)) = answer_at(parade, index, answers) else break
     show.extend(plan, parade.rhythm, parade.formations[index + 1].beats)
   }
 

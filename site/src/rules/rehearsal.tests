@@ -1,9 +1,16 @@
+import ../planner/mending { mended }
 import ../planner/search { planned }
 import ./helpers { parade_of }
 
 pub fn answers_for(parade: Parade) -> Answers {
   var answers = Answers()
-  for link in matching_links(parade) { answers.record(link, planned(link.from, link.to)) }
+  while next_job(parade, answers) is some(job) {
+    match job {
+      :plan(link) => answers.record(link, planned(link.from, link.to))
+      :mend(repair) => answers.record_mended(repair, mended(repair))
+    }
+  }
+
   answers
 }
 

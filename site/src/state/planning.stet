@@ -1,7 +1,8 @@
-// Keeps the parade's changes planned. A plan depends only on its two pictures, so changing the
-// beats or the pace never has to wait for the planner.
+// Keeps the parade's changes planned. With no edition a plan depends only on its two pictures, so
+// changing the beats or the pace never has to wait for the planner.
+import ../planner/mending { Mending }
 import ../planner/search { Search }
-import ../rules/answers { Answers, Link, is_for }
+import ../rules/answers { Answers, Link, Repair, is_for, mends }
 import ../rules/plan { Plan }
 import ../rules/rehearsal
 import ./studio
@@ -14,20 +15,32 @@ const work_between_pauses = 6000
 
 var answers = Answers()
 
-live links = rehearsal.matching_links(studio.parade)
-live unplanned = @links.first_where(link => not @answers.known.has(link))
+live job = rehearsal.next_job(studio.parade, @answers)
 
 pub live verdicts = rehearsal.verdicts(studio.parade, @answers)
 pub live show = rehearsal.playable_show(studio.parade, @answers)
 
-task plan_next_link {
-  restart on @unplanned
+task do_next_job {
+  restart on @job
 
-  link = @unplanned else return
-  answer = await search_in_turns(link)
-  in_use = copy @links
-  if @answers.known.size >= max_answers { @answers.keep_only(in_use) }
-  @answers.record(link, answer)
+  match copy @job {
+    none => {}
+    some(:plan(link)) => {
+      answer = await search_in_turns(link)
+      make_room()
+      @answers.record(link, answer)
+    }
+    some(:mend(repair)) => {
+      answer = await mend_in_turns(repair)
+      make_room()
+      @answers.record_mended(repair, answer)
+    }
+  }
+}
+
+fn make_room() {
+  if @answers.known.size + @answers.mended.size < max_answers { return }
+  @answers.keep_only(rehearsal.matching_links(studio.parade), rehearsal.repairs(studio.parade))
 }
 
 fn search_in_turns(link: Link) -> Plan? {
@@ -41,6 +54,24 @@ fn search_in_turns(link: Link) -> Plan? {
     }
 
     match search.advance() {
+      :searching => {}
+      :found(plan) => return plan
+      :stuck => return none
+    }
+  }
+}
+
+fn mend_in_turns(repair: Repair) -> Plan? {
+  claim mends(result, repair)
+
+  var mending = try Mending.begin(repair), next_pause = 0
+  loop {
+    if mending.work() >= next_pause {
+      await sleep(1ms)
+      next_pause = mending.work() + work_between_pauses
+    }
+
+    match mending.advance() {
       :searching => {}
       :found(plan) => return plan
       :stuck => return none

@@ -1,0 +1,154 @@
+import json
+import random
+import ./answers { Answers }
+import ./card
+import ./costume { Costume }
+import ./edition { Edition }
+import ./grid { Cell }
+import ./helpers { parade_of, placed }
+import ./parade { Parade }
+import ./picture { Picture, Place }
+import ./rehearsal { Verdict, answers_for }
+import ./roll { handed_out, show_for }
+
+fn verdicts(parade: Parade) -> List<Verdict> { rehearsal.verdicts(parade, answers_for(parade)) }
+
+fn reprints(parade: Parade) -> List<Int>? { roll.upkeep(parade, show_for(parade))?.reprints }
+
+test "a handed-out parade needs no planner" {
+  parade = handed_out(parade_of([".Y/G", "/..G/.Y", "..G//Y"]))
+  expect rehearsal.next_job(parade, Answers()) is none
+  expect rehearsal.playable_show(parade, Answers()) == parade.edition?.show
+}
+
+// Gold waits for green to cross, which it wouldn't if it were planned without green.
+fn gold_summaries(parade: Parade) -> List<Text> {
+  show_for(parade).changes.map(change => card.summary(card.moves(change, 0)))
+}
+
+test "a route stands in the change into its own formation, wherever that has gone" {
+  var parade = Parade {
+    ..parade_of([".Y", "//.Y"]),
+    edition: handed_out(parade_of([".Y/G", "/..G/.Y"])).edition,
+  }
+
+  parade.add_after(0)
+  expect gold_summaries(parade) == ["Keep your place", "wait 1, 2 right"]
+  parade.remove(2)
+  parade.add_after(1)
+  parade.formations[2].picture = parade_of(["//.Y"]).formations[0].picture
+  expect gold_summaries(parade) == ["Keep your place", "2 right"]
+}
+
+test "a late change asks for no more than its cards take, though the planner's plan is longer" {
+  var parade = parade_of(["Y", "Y"])
+  parade.formations[0].picture = placed("A21 D20", green: "B20")
+  parade.formations[1].picture = placed("B20 C21", green: "D20")
+  parade.formations[1].beats = 1
+  expect verdicts(parade) == [:late(6)]
+  parade.edition = json.decode<Edition>("""
+    \{"number":1,"highest":3,"opening":["Y",".G","",".Y"],
+    "changes":[\{"formation_id":2,"picture":["",".Y","Y",".G"],"beats":3,"rhythm":\{}}],"cards":[
+    \{"number":1,"edition":1,"start":"A21","routes":["FR"]},
+    \{"number":2,"edition":1,"start":"D20","routes":["BL"]},
+    \{"number":3,"edition":1,"start":"B20","routes":["RR"]}]}
+    """)
+
+  expect verdicts(parade) == [:late(3)]
+  parade.formations[1].beats = 3
+  expect verdicts(parade) == [:accepted(3)] and reprints(parade) == []
+}
+
+// Where a dancer starts, and their signs for each beat of each change.
+data Paper { start: Place, beats: List<Text> }
+
+fn papers(parade: Parade) -> Map<Int, Paper> {
+  show = show_for(parade)
+  Map.of(roll.entries(parade, show), entry => {
+    beats = show.changes.flat_map(change => {
+      card.moves(change, entry.dancer)
+          .chunks(change.rhythm.pace)
+          .map(beat => beat.map(move => move.sign).join(""))
+        + ["|"]
+    })
+
+    (entry.number, Paper { start: show.cast[entry.dancer], beats })
+  })
+}
+
+type Edit = move | drop_out | join | beats | pace | add | remove | reorder
+
+// Everyone stays in a corner of five cells by four, where they get in each other's way.
+fn any_cell(edit dice: random.Rng) -> Cell { Cell { x: dice.below(5), y: dice.below(4) } }
+
+fn cell_of(picture: Picture, costume: Costume?, edit dice: random.Rng) -> Cell? {
+  for _ in 0..100 {
+    cell = any_cell(edit dice)
+    if picture.at(cell) == costume { return cell }
+  }
+
+  none
+}
+
+fn apply(edit parade: Parade, kind: Edit, edit dice: random.Rng) {
+  at = dice.below(parade.formations.size)
+  costume = Costume.all[dice.below(3)]
+  match kind {
+    :move => parade.formations[at].picture.exchange(any_cell(edit dice), any_cell(edit dice))
+    :drop_out | :join => {
+      (before, after): (Costume?, Costume?) = if kind == :join {
+        (none, costume)
+      } else {
+        (costume, none)
+      }
+
+      for index in 0..parade.formations.size {
+        cell = cell_of(parade.formations[index].picture, before, edit dice) else continue
+        parade.formations[index].picture.paint(cell, after)
+      }
+    }
+    :beats => parade.formations[at].beats = 1 + dice.below(12)
+    :pace => parade.rhythm.pace = 1 + dice.below(3)
+    :add => if parade.formations.size < 5 { parade.add_after(at) }
+    :remove => if parade.formations.size > 2 { parade.remove(at) }
+    :reorder => parade.formations = parade.formations.reversed()
+  }
+}
+
+type Edits = List<Edit> where it.size <= 10
+
+test "whatever is edited, the listed cards are just those that people don't hold" (
+  edits: Edits,
+  seed: u16,
+) {
+  set_time_limit(240s)
+  var dice = random.new(seed), parade = parade_of(["YYG/GB.Y/.B", "..YG/YB.G/B.Y", ".GY/B..YY/GB"])
+  for index in 1..3 { parade.formations[index].beats = 12 }
+  var held = papers(parade)
+  parade = handed_out(parade)
+  for kind in edits {
+    apply(edit parade, kind, edit dice)
+
+    // An edition never costs a change its acceptance, or makes it ask for more.
+    fresh = verdicts(Parade { ..parade, edition: none })
+    for index, verdict in verdicts(parade) {
+      if fresh[index] is :accepted(_) { expect verdict is :accepted(_) }
+      :late(needed) = verdict else continue
+      expect fresh[index] is :late(afresh) and needed <= afresh
+      parade.formations[index + 1].beats = needed
+      expect verdicts(parade)[index] is :accepted(_)
+    }
+
+    (show, wanted) = (show_for(parade), papers(parade))
+    due = roll.upkeep(parade, show) else continue
+    expect due.reprints == wanted.keys().filter(number => held.get(number) != wanted.get(number))
+    expect due.withdrawn == held.keys().filter(number => not wanted.has(number))
+    if dice.below(2) == 0 or not roll.can_hand_out(parade, show) { continue }
+
+    // Handing out changes nothing, and nor does a trip through a file.
+    held = wanted
+    parade = handed_out(parade)
+    expect json.decode<Parade>(json.encode(parade)) == parade
+    expect papers(parade) == held and reprints(parade) == []
+  }
+}
