@@ -20,6 +20,9 @@ claim before studio.replace_parade(_) {
   dialog.confirm returned true or studio.has_own_work returned false
 }
 
+// Nor are the cards that people hold forgotten.
+claim before studio.forget_editions() { dialog.confirm returned true }
+
 view Page() {
   <div class="app dark" on.keydown={commands.press(event)}>
     <Masthead/>

@@ -2,16 +2,11 @@
 import json
 import test_tabs { BrowserTab, css, open_tab, wait }
 import ./rules/helpers { parade_of }
+import ./rules/parade { Parade }
 import ./rules/picture { Picture }
 
 // Opens the page on these pictures, at a step a beat and with four beats for each change.
-pub fn open_parade(pictures: [Str]) -> BrowserTab {
-  tab = open_tab("/")
-  tab.store(:unsent, "parade", json.encode(parade_of(pictures)))
-  tab.reload()
-  wait(200ms)
-  tab
-}
+pub fn open_parade(pictures: [Str]) -> BrowserTab { open_whole(parade_of(pictures)) }
 
 // Opens the page on one change, and selects it so that its report shows.
 pub fn open_change(from: Picture, to: Picture, beats: Int) -> BrowserTab {
@@ -53,3 +48,12 @@ pub fn translation(tab: BrowserTab, selector: Str) -> (F64, F64) {
 }
 
 pub fn select(tab: BrowserTab, formation: Str) { tab.click(css(".tile", text: formation)) }
+
+// Opens the page on this parade, and lets it be planned.
+pub fn open_whole(parade: Parade) -> BrowserTab {
+  tab = open_tab("/")
+  tab.store(:unsent, "parade", json.encode(parade))
+  tab.reload()
+  wait(200ms)
+  tab
+}

@@ -1,6 +1,7 @@
 // The roll lists the show's cards by number, and says which differ from those that people hold.
 import ./card
 import ./change { Change }
+import ./costume { Costume }
 import ./edition { Edition, Stamp }
 import ./numbering
 import ./parade { Parade }
@@ -16,7 +17,7 @@ pub fn Mark.label(self) -> Text {
 }
 
 // `dancer` is an index in the show. A card has no mark until there's an edition.
-pub data Entry { key number: Int, dancer: Size, mark: Mark? }
+pub data Entry { key number: Int, dancer: Size, costume: Costume, mark: Mark? }
 
 pub fn entries(parade: Parade, show: Show) -> List<Entry> {
   numbers = numbering.numbers(show, parade.edition)
@@ -24,6 +25,7 @@ pub fn entries(parade: Parade, show: Show) -> List<Entry> {
   unsorted = List.filled_by(numbers.size, dancer => Entry {
     number: numbers[dancer],
     dancer,
+    costume: show.cast[dancer].costume,
     mark: parade.edition.map(edition => {
       if is_known { mark_for(show, dancer, numbers[dancer], edition) } else { Mark.draft }
     }),

@@ -81,10 +81,11 @@ task advance {
 
 live formations = studio.parade.formations
 live rhythm = studio.parade.rhythm
+live edition = studio.parade.edition
 
 // After an edit, the same time would be some other moment of some other show.
 task stop_at_an_edit {
-  restart on @formations, @rhythm
+  restart on @formations, @rhythm, @edition
 
   stop()
 }

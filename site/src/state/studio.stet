@@ -6,6 +6,7 @@ import extra/sortable
 import extra/undo
 import widgets/toasts
 import ../rules/change { Beats }
+import ../rules/edition { Edition }
 import ../rules/parade { Parade, Tempo }
 import ../rules/picture { Picture }
 import ../rules/rhythm { MarchGap, Pace }
@@ -54,6 +55,10 @@ pub fn set_picture(picture: Picture) {
   at = @index
   change(it => it.formations[at].picture = picture)
 }
+
+pub fn set_edition(edition: Edition) { change(it => it.edition = edition) }
+
+pub fn forget_editions() { change(it => it.edition = none) }
 
 pub fn step_back() {
   var current = version()

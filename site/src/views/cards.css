@@ -1,5 +1,6 @@
 .bar { display: flex; flex-wrap: wrap; align-items: end; gap: 0.75rem; padding: 1rem 1rem 0 }
 .bar label { width: 8.5rem; font-size: 0.8rem; font-weight: normal }
+.bar .batch { width: 11rem }
 .bar button { margin-inline-start: auto }
 
 .alert, .empty { margin: 1rem 1rem 0 }

@@ -25,6 +25,8 @@ h2, h3, p { margin: 0; color: inherit }
 h2 { font-size: 1.1rem; white-space: nowrap }
 h3 { font-size: 0.875rem }
 .owner { float: right; margin-inline-start: 0.5rem; color: #5b526e; font-size: 0.68rem }
+.mark { flex: none; padding: 0 0.4rem; border: 1px solid; border-radius: 0.25rem; white-space: nowrap }
+.mark.draft { border-style: dashed; color: #a3200f }
 .unfinished { font-weight: 700 }
 
 /* These have no number of their own, so they stay on a sheet with the last change. */

@@ -2,6 +2,7 @@
 import ../rules/card { Move }
 import ../rules/change { Change }
 import ../rules/grid
+import ../rules/roll { Entry }
 import ../state/planning
 import ../state/studio
 import ./figures { Swatch, dots, line_through }
@@ -10,21 +11,24 @@ import ./figures { Swatch, dots, line_through }
 live backdrops =
   planning.show.changes.map(change => dots(change.plan.routes.map(route => route.end().cell)))
 
-pub view DancerCard(dancer: Size, change_count: Size, is_whole: Bool) {
-  place = planning.show.cast.get(dancer) else return
+pub view DancerCard(entry: Entry, change_count: Size, is_whole: Bool) {
+  place = planning.show.cast.get(entry.dancer) else return
 
   <article class="dancer-card costume-{place.costume.name}">
     <header>
       <Swatch costume={place.costume}/>
-      <h2>"No. {dancer + 1} · {place.costume.label}"</h2>
+      <h2>"No. {entry.number} · {place.costume.label}"</h2>
       <span>{studio.parade.title}</span>
+      if entry.mark is some(mark) {
+        <strong class="mark" class.draft={mark == :draft}>{mark.label()}</strong>
+      }
     </header>
     <p class="start">
       "Start in {studio.parade.name_at(0)} at "<b>{place.cell.label()}</b>
       ": lane {grid.lane_letter(place.cell.y)} from the left, rank {grid.rank_number(place.cell.x)} from the front."
     </p>
     for index, change in planning.show.changes key index {
-      if index < change_count { <Leg change={change} index={index} dancer={dancer}/> }
+      if index < change_count { <Leg change={change} index={index} entry={entry}/> }
     }
     if not is_whole {
       <p class="unfinished">"This card stops early. The next change isn't ready."</p>
@@ -35,9 +39,9 @@ pub view DancerCard(dancer: Size, change_count: Size, is_whole: Bool) {
   </article>
 }
 
-view Leg(change: Change, index: Size, dancer: Size) {
-  route = change.plan.routes.get(dancer) else return
-  moves = card.moves(change, dancer)
+view Leg(change: Change, index: Size, entry: Entry) {
+  route = change.plan.routes.get(entry.dancer) else return
+  moves = card.moves(change, entry.dancer)
 
   <section>
     <svg viewBox="-1 -21 14 22" aria-hidden="true">
@@ -49,7 +53,10 @@ view Leg(change: Change, index: Size, dancer: Size) {
     </svg>
     <div>
       // A long card goes on to another sheet, away from its heading.
-      <small class="owner">"No. {dancer + 1}"</small>
+      <small class="owner">
+        "No. {entry.number}"
+        if entry.mark is some(mark) { " · {mark.label()}" }
+      </small>
       <h3>"{studio.parade.name_at(index + 1)}: go to {route.end().cell.label()}"</h3>
       <p class="summary">{card.summary(moves)}</p>
       <ol class="beats" style.--pace="{change.rhythm.pace}">

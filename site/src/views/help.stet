@@ -26,6 +26,10 @@ pub view Help() {
         <b>"Play it, and print the cards."</b>
         " The section marches to the right, starting on the first beat of each change."
       </li>
+      <li>
+        <b>"Hand them out."</b>
+        " Later edits then keep the numbers and routes that they can, and Cards says which to reprint."
+      </li>
     </ol>
     <h3>"Keys"</h3>
     <p>"On the grid, the arrow keys choose a cell, and Enter uses the tool."</p>

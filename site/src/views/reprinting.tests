@@ -11,7 +11,7 @@ const saved_parade: [u8] = embed "handed_out/parade.json"
 const handed_out: [u8] = embed "handed_out/cards.txt"
 
 // A line for each card, with its number, where it starts, and its signs for each beat.
-fn card_lines(tab: BrowserTab) -> List<Text> {
+pub fn card_lines(tab: BrowserTab) -> List<Text> {
   if not tab.is_visible(css(".cards")) { return [] }
   (titles, starts, boxes) =
     (tab.texts(css("article h2")), tab.texts(css(".start b")), tab.texts(css("article li")))

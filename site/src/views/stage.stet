@@ -1,10 +1,12 @@
 // The large picture of the section on the avenue.
 import icons { Icon }
 import ../rules/frame { Frame }
+import ../state/handouts
 import ../state/planning
 import ../state/player
 import ../state/studio
 import ./avenue { Avenue }
+import ./editions { ReprintCount }
 import ./painting { Painting }
 import ./performance { Performance, Routes }
 
@@ -23,13 +25,14 @@ pub view Stage() {
         <Painting/>
       }
     </svg>
-    if player.current is some(frame) { <Captions frame={frame}/> }
+    if player.current is some(frame) { <Captions frame={frame}/> } else { <ReprintCount/> }
   </div>
 }
 
 view Captions(frame: Frame) {
   live index = frame.change_index
   live allowed = planning.show.changes[@index].allowed
+  live followed = handouts.entries.first_where(entry => entry.dancer == player.followed)
   live is_cut_short =
     player.time == F64(player.total_beats) and @index + 2 < studio.parade.formations.size
 
@@ -60,8 +63,8 @@ view Captions(frame: Frame) {
         <span data-tone="bad">
           "The show stops here, since the change to {studio.parade.name_at(@index + 2)} has no plan."
         </span>
-      } else if player.followed is some(dancer) and planning.show.cast.get(dancer) is some(place) {
-        "Following dancer {dancer + 1}, in {place.costume.name}"
+      } else if @followed is some(entry) {
+        "Following dancer {entry.number}, in {entry.costume.name}"
       } else {
         "Press a dancer to follow them"
       }
@@ -74,8 +77,8 @@ view Captions(frame: Frame) {
 view FollowField() {
   <select aria-label="Dancer to follow" value={player.followed} on.change={player.follow(value)}>
     <option value="">"Nobody"</option>
-    for dancer, place in planning.show.cast key dancer {
-      <option value="{dancer}">"{dancer + 1} · {place.costume.label}"</option>
+    for entry in handouts.entries {
+      <option value="{entry.dancer}">"{entry.number} · {entry.costume.label}"</option>
     }
   </select>
 }

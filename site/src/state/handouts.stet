@@ -1,0 +1,15 @@
+// The dancers' numbers, and how their cards stand against those that have been handed out.
+import ../rules/roll
+import ./planning
+import ./studio
+
+pub live edition_number = studio.parade.edition?.number
+pub live entries = roll.entries(studio.parade, planning.show)
+pub live upkeep = roll.upkeep(studio.parade, planning.show)
+pub live can_hand_out = roll.can_hand_out(studio.parade, planning.show)
+
+pub fn hand_out() {
+  if @can_hand_out {
+    studio.set_edition(roll.next_edition(studio.parade, planning.show))
+  }
+}

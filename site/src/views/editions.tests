@@ -1,0 +1,293 @@
+// Cards that have been handed out are kept, and the page says which to reprint.
+import test_tabs { BrowserTab, css, open_tab, wait }
+import ../helpers { drag_through, open_whole, select }
+import ../rules/grid { Cell }
+import ../rules/helpers as pictures { parade_of, placed }
+import ../rules/picture { Picture }
+import ./file_menu { open_text, pick }
+import ./reprinting { card_lines }
+
+with test_tabs
+
+fn hand_out(tab: BrowserTab) {
+  tab.click("Cards")
+  tab.click("Hand out")
+}
+
+fn open_handed_out(formations: [Picture], beats: Int) -> BrowserTab {
+  var parade = parade_of(formations.map(_ => Str("")))
+  for index, picture in formations {
+    parade.formations[index].picture = picture
+    parade.formations[index].beats = beats
+  }
+
+  tab = open_whole(parade)
+  hand_out(tab)
+  tab
+}
+
+fn open_trio() -> BrowserTab {
+  open_handed_out([placed("A5 C5 E5"), placed("A3 C3 E3"), placed("A1 C1 E1")], 8)
+}
+
+// Drags a tool through cells such as "E3 F3", and goes back to the cards.
+fn use_tool(tab: BrowserTab, tool: Str, formation: Str, cells: Str) {
+  tab.click("Avenue")
+  select(tab, formation)
+  tab.click(tool)
+  drag_through(tab, cells.words().map(label => {
+    (21 - (label[1..].to_int() else panic("that isn't a rank")), Int(label[0] - 'A'))
+  }))
+
+  wait(500ms)
+  tab.click("Cards")
+}
+
+fn set_beats(tab: BrowserTab, formation: Str, beats: Int) {
+  tab.click("Avenue")
+  select(tab, formation)
+  tab.type(css("#beats"), "{beats}")
+  tab.press("enter")
+  wait(500ms)
+}
+
+fn undo(tab: BrowserTab) {
+  tab.click("Undo")
+  wait(500ms)
+}
+
+fn upkeep(tab: BrowserTab) -> Text { tab.texts(css(".upkeep p")).join(" ") }
+
+// Each card's number, start and mark.
+fn cards(tab: BrowserTab) -> List<Text> {
+  (titles, starts, marks) =
+    (tab.texts(css("article h2")), tab.texts(css(".start b")), tab.texts(css(".mark")))
+  List.filled_by(
+    titles.size,
+    i => "{titles[i].cut_text(" · ").0} {starts[i]} {marks.get(i) else "-"}",
+  )
+}
+
+fn count_on_the_avenue(tab: BrowserTab) -> List<Text> {
+  tab.click("Avenue")
+  said = tab.texts(css(".reprint-count"))
+  tab.click("Cards")
+  said
+}
+
+test "moving one dancer costs one card, and moving them back costs none" {
+  tab = open_trio()
+  expect cards(tab) == ["No. 1 A5 Edition 1", "No. 2 C5 Edition 1", "No. 3 E5 Edition 1"]
+  expect upkeep(tab) == "No cards to reprint." and tab.is_disabled("Hand out")
+  expect count_on_the_avenue(tab) == ["No cards to reprint."]
+
+  use_tool(tab, "Move", "Formation 2", "E3 F3")
+  expect upkeep(tab) == "1 card to reprint: No. 3."
+  expect count_on_the_avenue(tab) == ["1 card to reprint."]
+  expect cards(tab) == ["No. 1 A5 Edition 1", "No. 2 C5 Edition 1", "No. 3 E5 Draft"]
+  use_tool(tab, "Move", "Formation 2", "F3 E3")
+  expect upkeep(tab) == "No cards to reprint."
+
+  use_tool(tab, "Move", "Formation 2", "E3 F3")
+  hand_out(tab)
+  expect cards(tab) == ["No. 1 A5 Edition 1", "No. 2 C5 Edition 1", "No. 3 E5 Edition 2"]
+  tab.type("Cards to print", "New in edition 2")
+  expect cards(tab) == ["No. 3 E5 Edition 2"] and tab.is_enabled("Print 1 card")
+}
+
+fn drop_out_and_join(tab: BrowserTab) {
+  for i, cell in ["A5", "A3", "A1"] { use_tool(tab, "Erase", "Formation {i + 1}", cell) }
+  expect upkeep(tab) == "No cards to reprint. Withdrawn: No. 1."
+  expect cards(tab) == ["No. 2 C5 Edition 1", "No. 3 E5 Edition 1"]
+  hand_out(tab)
+  expect upkeep(tab) == "No cards to reprint."
+  for i, cell in ["A5", "A3", "A1"] { use_tool(tab, "Gold", "Formation {i + 1}", cell) }
+  expect upkeep(tab) == "1 card to reprint: No. 4."
+}
+
+test "a dancer who moves keeps their number, and one who drops out takes it with them" {
+  tab = open_trio()
+  use_tool(tab, "Move", "Formation 1", "A5 B6")
+  expect upkeep(tab) == "1 card to reprint: No. 1." and cards(tab)[0] == "No. 1 B6 Draft"
+  undo(tab)
+  drop_out_and_join(tab)
+}
+
+test "the whole page goes by the dancers' numbers" {
+  tab = open_trio()
+  drop_out_and_join(tab)
+  expect tab.attribute("Dancer number", "placeholder") == "2 to 4"
+  tab.type("Dancer number", "4")
+  expect cards(tab) == ["No. 4 A5 Draft"]
+  tab.click("Avenue")
+  tab.type("Place in the show", "1")
+  expect tab.texts(css(".captions option")) == ["Nobody", "2 · Gold", "3 · Gold", "4 · Gold"]
+  tab.type("Dancer to follow", "4 · Gold")
+  expect tab.is_visible("Following dancer 4, in gold")
+  expect tab.attribute(css(".followed-route"), "d") == "M16 0L17 0L18 0"
+}
+
+test "names and tempo cost no card, beats cost them all, and a mismatch leaves it open" {
+  tab = open_trio()
+  tab.click("Avenue")
+  for (field, text) in [("Section name", "Ala 7"), ("Formation name", "Sun"), ("Tempo", "99")] {
+    tab.type(field, text)
+    tab.press("enter")
+  }
+
+  tab.click("Cards")
+  expect upkeep(tab) == "No cards to reprint."
+  set_beats(tab, "Formation 3", 9)
+  tab.click("Cards")
+  expect upkeep(tab) == "3 cards to reprint: No. 1, No. 2, No. 3."
+  expect tab.texts(css(".summary")) == List.filled(6, Text("2 forward"))
+
+  undo(tab)
+  use_tool(tab, "Erase", "Formation 3", "A1")
+  expect upkeep(tab) == "Can't tell yet what to reprint. Every change has to be accepted first."
+  expect count_on_the_avenue(tab) == ["Can't tell yet what to reprint."]
+  expect tab.is_disabled("Hand out") and tab.count(css(".unfinished")) == 3
+  expect cards(tab) == ["No. 1 A5 Draft", "No. 2 C5 Draft", "No. 3 E5 Draft"]
+}
+
+test "a touch-up of the sample costs one card, and a dropout none" {
+  set_time_limit(180s)
+  tab = open_tab("/")
+  wait(1s)
+  tab.click("Cards")
+  before = card_lines(tab)
+  hand_out(tab)
+  expect card_lines(tab) == before
+  use_tool(tab, "Move", "Jewel", "F5 F4")
+  expect upkeep(tab) == "1 card to reprint: No. 46."
+
+  undo(tab)
+  for (formation, cell) in [
+    ("Butterfly", "E6"),
+    ("Jewel", "F9"),
+    ("Wave", "H5"),
+    ("Heart", "H9"),
+    ("Garland", "J5"),
+  ] {
+    use_tool(tab, "Erase", formation, cell)
+  }
+
+  expect upkeep(tab) == "No cards to reprint. Withdrawn: No. 4."
+  expect card_lines(tab) == before[..3] + before[4..]
+}
+
+test "one dancer makes way for another who is walled in" {
+  var (from, to) = (placed("A1", blue: "B1 A2"), placed("A1", blue: "B1 A2"))
+  from.paint(Cell { x: 0, y: 12 }, :red)
+  to.paint(Cell { x: 2, y: 12 }, :red)
+  tab = open_handed_out([from, to], 8)
+  use_tool(tab, "Move", "Formation 2", "A1 C3")
+  expect upkeep(tab) is "2 cards to reprint: No. 1, No. 2." | "2 cards to reprint: No. 1, No. 3."
+}
+
+test "keeping routes comes before finishing early, but not before fitting" {
+  tab = open_handed_out([placed("A6 C4 D2", green: "M21"), placed("A1 C4 D1", green: "M11")], 16)
+  use_tool(tab, "Erase", "Formation 1", "M21")
+  use_tool(tab, "Erase", "Formation 2", "M11")
+  expect upkeep(tab) == "No cards to reprint. Withdrawn: No. 4."
+  expect tab.texts(css(".summary")) == ["1 forward", "Keep your place", "5 forward"]
+  tab.click("Avenue")
+  expect tab.texts(css(".report")) == ["Accepted. Everyone is in place after 7 of 16 beats."]
+
+  set_beats(tab, "Formation 2", 6)
+  expect tab.texts(css(".report")) == ["Accepted. Everyone is in place after 6 of 6 beats."]
+  tab.click("Cards")
+  expect tab.texts(css(".start b")) == ["D2", "C4", "A6"]
+  expect tab.texts(css("article h3")) == ["A1", "D1", "C4"].map(cell => "Formation 2: go to {cell}")
+  set_beats(tab, "Formation 2", 5)
+  expect tab.texts(css(".change small")) == ["needs 6"]
+}
+
+// The trio, with a card of each of two editions and a draft.
+fn open_mixed_trio() -> BrowserTab {
+  tab = open_trio()
+  use_tool(tab, "Move", "Formation 2", "E3 F3")
+  hand_out(tab)
+  use_tool(tab, "Move", "Formation 3", "C1 D1")
+  expect cards(tab) == ["No. 1 A5 Edition 1", "No. 2 C5 Draft", "No. 3 E5 Edition 2"]
+  tab
+}
+
+fn everything_on_cards(tab: BrowserTab) -> List<Text> {
+  wait(500ms)
+  tab.click("Cards")
+  tab.texts(css("article")) + [upkeep(tab)]
+}
+
+test "the cards, marks and list outlast a reload and a file, and an unsafe file is refused" {
+  tab = open_mixed_trio()
+  before = everything_on_cards(tab)
+  expect before.last() == "1 card to reprint: No. 2."
+  tab.reload()
+  expect everything_on_cards(tab) == before
+
+  pick(tab, "Download this parade")
+  [file] = tab.downloads() else panic("there should be one download")
+  other = open_tab("/", browser: "print shop")
+  open_text(other, file.body)
+  expect everything_on_cards(other) == before
+
+  // No. 1 goes by way of C3, where No. 2 is standing.
+  (head, some(tail)) = file.body.utf8_lossy().cut_text(`"FF"`) else panic("it has no such route")
+  open_text(other, head + `"FFRRLL"` + tail)
+  expect other.is_visible("That file isn't a parade, so nothing was changed.")
+  expect everything_on_cards(other) == before
+}
+
+test "printing can be narrowed to drafts, and each change on paper has its card's mark" {
+  tab = open_mixed_trio()
+  tab.type("Cards to print", "Drafts")
+  expect cards(tab) == ["No. 2 C5 Draft"]
+  tab.type("Cards to print", "All")
+  tab.set_printing(true)
+  expect tab.texts(css(".owner"))
+    == ["No. 1 · Edition 1", "No. 2 · Draft", "No. 3 · Edition 2"].flat_map(
+      one => List<Text>.filled(2, one)
+    )
+  expect not tab.is_visible("Hand out") and not tab.is_visible("1 card to reprint: No. 2.")
+}
+
+test "planning afresh asks first, forgets all editions, and can be undone" {
+  tab = open_trio()
+  drop_out_and_join(tab)
+  before = everything_on_cards(tab)
+  tab.click("Plan afresh")
+  tab.click("Cancel")
+  expect everything_on_cards(tab) == before
+
+  tab.type("Cards to print", "Drafts")
+  tab.click("Plan afresh")
+  tab.click("Forget all editions")
+  wait(500ms)
+  expect cards(tab) == ["No. 1 A5 -", "No. 2 C5 -", "No. 3 E5 -"]
+  expect not tab.screen().contains("reprint") and not tab.is_visible("Plan afresh")
+  expect count_on_the_avenue(tab) == []
+  undo(tab)
+  expect cards(tab) == ["No. 2 C5 Edition 1", "No. 3 E5 Edition 1", "No. 4 A5 Draft"]
+}
+
+test "handing out can be undone, and counts as the director's own work" {
+  tab = open_tab("/")
+  tab.click("Cards")
+  expect tab.is_disabled("Hand out")
+  wait(1s)
+  tab.click("Hand out")
+  pick(tab, "New blank parade")
+  expect tab.is_visible("Replace this parade?")
+  tab.click("Cancel")
+  undo(tab)
+  expect tab.count(css(".mark")) == 0 and tab.is_enabled("Hand out")
+}
+
+test "with no cards left, the page still says which to withdraw" {
+  tab = open_handed_out([placed("A1"), placed("A2")], 4)
+  use_tool(tab, "Erase", "Formation 1", "A1")
+  use_tool(tab, "Erase", "Formation 2", "A2")
+  expect upkeep(tab) == "No cards to reprint. Withdrawn: No. 1."
+  expect tab.is_disabled("Hand out") and tab.is_enabled("Plan afresh")
+}
