@@ -60,7 +60,10 @@ pub fn Search.work(self) -> Int { @crowd.work }
 // Does one round, so that a page can draw between rounds.
 pub fn Search.advance(edit self) -> Progress {
   claim @from == old @from and @to == old @to
-  claim if result is :found(plan) { plan.from == @from and plan.to == @to }
+  claim if result is :found(plan) {
+    plan.from == @from and plan.to == @to and plan.steps <= max_steps
+  }
+
   claim never uses Clock
   claim never uses Random
 
@@ -102,5 +105,6 @@ fn Search.finish(edit self) -> Plan {
     cells: kept.map(step => Cell.from_index(walker.track[step])),
   })
 
+  if kept.size - 1 > max_steps { panic("the planner's routes are too long") }
   Plan.checked(@from, @to, kept.size - 1, routes) else panic("the planner's routes aren't safe")
 }

@@ -2,7 +2,7 @@
 // edition.
 import ./picture { Picture }
 import ./plan { Plan, Route }
-import ./rhythm { Steps }
+import ./rhythm { Steps, max_steps }
 
 // Two pictures that follow each other.
 pub data Link { from: Picture, to: Picture }
@@ -18,7 +18,7 @@ pub type Answers { pub readonly known: Map<Link, Plan?>, pub readonly mended: Ma
 
 pub spec fn is_for(answer: Plan?, link: Link) -> Bool {
   plan = answer else return true
-  plan.from == link.from and plan.to == link.to
+  plan.from == link.from and plan.to == link.to and plan.steps <= max_steps
 }
 
 // A plan that keeps routes is never late.

@@ -9,11 +9,11 @@ pub type Beats = Int where 1 <= it <= max_beats, "Give a change from 1 to 128 be
 // A cell of the avenue, measured from where the section stood as the change began.
 pub data Spot { x: Int, y: Int }
 
-// `allowed` is what the director gave it.
+// `allowed` is what the director gave it. It can always be given enough for its plan.
 pub data Change { plan: Plan, rhythm: Rhythm, allowed: Beats }
+  where rhythm.beats_for(plan.steps) <= max_beats
 
 pub fn Change.needed(self) -> Int {
-  // Every plan can be given enough beats, at every rhythm.
   claim 0 <= result <= max_beats
 
   @rhythm.beats_for(@plan.steps)

@@ -79,6 +79,7 @@ pub fn read(saved: SavedEdition) -> Edition? {
   var picture = copy saved.opening, places = copy show.cast
   for index, change in saved.changes {
     steps = try Steps.of(cards.map(card => card.routes[index].size).max() else 0)
+    if change.rhythm.beats_for(steps) > change.beats { return none }
     var routes = List<Route>()
     for dancer, place in places {
       cells = try follow(place.cell, cards[dancer].routes[index])

@@ -60,7 +60,7 @@ pub fn matching_links(parade: Parade) -> List<Link> {
 fn room_at(parade: Parade, index: Size) -> Steps {
   require index + 1 < parade.formations.size
 
-  min(parade.rhythm.free_counts(parade.formations[index + 1].beats * parade.rhythm.pace), max_steps)
+  parade.rhythm.free_counts(parade.formations[index + 1].beats * parade.rhythm.pace)
 }
 
 // The latest edition's plan for the change into the same formation.

@@ -3,6 +3,7 @@
 // the march is part of the pace and not on top of it.
 
 import json { Json }
+import ./change { max_beats }
 
 // The most steps that a dancer may take in a beat, which is also how many counts a beat has.
 pub type Pace = Int where 1 <= it <= 3
@@ -29,10 +30,12 @@ pub proof fn marches_steadily(rhythm: Rhythm, count: Size) {
   claim rhythm.marched(count + rhythm.march_gap * rhythm.pace) == rhythm.marched(count) + 1
 }
 
-// No plan is longer than this, so a change can always be given enough beats for its plan.
+// No plan that's made afresh is longer than this, so a late change can always be given enough
+// beats.
 pub const max_steps = 60
 
-pub type Steps = Int where 0 <= it <= max_steps
+// A way round handed-out routes may take all the counts that a change can have.
+pub type Steps = Int where 0 <= it <= max_beats * 3
 
 // The fewest beats that have room for this many steps.
 pub fn Rhythm.beats_for(self, steps: Steps) -> Int {

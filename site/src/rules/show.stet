@@ -1,6 +1,6 @@
 // A show is a run of changes that follows each dancer through all of them. A dancer is an index,
 // which is the same in `cast` and in the routes of every change.
-import ./change { Beats, Change, arrives }
+import ./change { Beats, Change, arrives, max_beats }
 import ./picture { Picture, Place, is_roster }
 import ./plan { Plan, Route, is_safe_reordered }
 import ./rhythm { Rhythm }
@@ -57,7 +57,7 @@ fn Show.last_places(self) -> List<Place> {
 }
 
 pub fn Show.extend(edit self, plan: Plan, rhythm: Rhythm, allowed: Beats) {
-  proved require plan.from == @closing()
+  proved require plan.from == @closing() and rhythm.beats_for(plan.steps) <= max_beats
   claim never panics
   claim @opening == old @opening and @cast == old @cast and @changes.size == (old @changes).size + 1
   claim @changes[..@changes.size - 1] == old @changes

@@ -5,7 +5,7 @@ import ./card
 import ./costume { Costume }
 import ./edition { Edition }
 import ./grid { Cell }
-import ./helpers { parade_of, placed }
+import ./helpers { drawn, parade_of, placed }
 import ./parade { Parade }
 import ./picture { Picture, Place }
 import ./rehearsal { Verdict, answers_for }
@@ -36,7 +36,7 @@ test "a route stands in the change into its own formation, wherever that has gon
   expect gold_summaries(parade) == ["Keep your place", "wait 1, 2 right"]
   parade.remove(2)
   parade.add_after(1)
-  parade.formations[2].picture = parade_of(["//.Y"]).formations[0].picture
+  parade.formations[2].picture = drawn("//.Y")
   expect gold_summaries(parade) == ["Keep your place", "2 right"]
 }
 
@@ -57,6 +57,25 @@ test "a late change asks for no more than its cards take, though the planner's p
   expect verdicts(parade) == [:late(3)]
   parade.formations[1].beats = 3
   expect verdicts(parade) == [:accepted(3)] and reprints(parade) == []
+}
+
+// Three walls of green make gold walk the length of the section four times.
+test "a dancer goes round standing routes, however long that takes within the beats" {
+  set_time_limit(120s)
+  walls = "/{"G".repeat(20)}//.{"G".repeat(20)}//{"G".repeat(20)}"
+  var parade = parade_of(["Y{walls}", "Y{walls}"])
+  parade.formations[1].beats = 128
+  parade = handed_out(parade)
+  parade.formations[1].picture = drawn("{walls}/Y")
+  expect verdicts(parade) == [:accepted(115)] and reprints(parade) == [1]
+  parade = handed_out(parade)
+  expect json.decode<Parade>(json.encode(parade)) == parade
+
+  // At this march, no number of beats would hold that walk.
+  parade.rhythm.march_gap = 2
+  expect verdicts(parade) is [:accepted(_)]
+  parade.formations[1].beats = 1
+  expect verdicts(parade) == verdicts(Parade { ..parade, edition: none })
 }
 
 // Where a dancer starts, and their signs for each beat of each change.
