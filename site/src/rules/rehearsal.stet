@@ -1,12 +1,14 @@
 // Judges each change of a parade, and joins up as many as can be played.
 import ./answers { Answers, Link, Repair }
 import ./card
-import ./change { Beats, Change }
+import ./change { Beats, Change, max_beats }
 import ./costume { Costume }
+import ./edition { Edition }
 import ./headcount { Mismatch, is_exact_report }
 import ./parade { Parade }
 import ./plan { Plan }
 import ./rhythm { Steps, max_steps }
+import ./roll
 import ./show { Show }
 import ./standing
 
@@ -39,9 +41,9 @@ spec fn counts_match(link: Link) -> Bool {
   every costume: Costume { link.from.count(costume) == link.to.count(costume) }
 }
 
-// The links that are worth giving to the planner.
+// The links whose plans are worth keeping.
 pub fn matching_links(parade: Parade) -> List<Link> {
-  // The planner is given every change that it could plan, and none whose counts differ.
+  // That's every change that could be planned, and none whose counts differ.
   claim every index in 0..parade.formations.size - 1 {
     if counts_match(link_at(parade, index)) { result.has(link_at(parade, index)) }
   }
@@ -59,6 +61,9 @@ pub fn matching_links(parade: Parade) -> List<Link> {
 // How many steps the change's beats have room for.
 fn room_at(parade: Parade, index: Size) -> Steps {
   require index + 1 < parade.formations.size
+  claim every steps: Steps {
+    (steps <= result) == (parade.rhythm.beats_for(steps) <= parade.formations[index + 1].beats)
+  }
 
   parade.rhythm.free_counts(parade.formations[index + 1].beats * parade.rhythm.pace)
 }
@@ -100,6 +105,15 @@ pub fn repairs(parade: Parade) -> List<Repair> {
 // if it gave up. Routes are kept if that fits in the beats, and otherwise it's planned afresh.
 fn answer_at(parade: Parade, index: Size, answers: Answers) -> Plan?? {
   require index + 1 < parade.formations.size
+  spec afresh = answers.known.get(link_at(parade, index))
+  claim never panics
+  claim if parade.edition is none { result == afresh }
+  claim if result is some(none) { afresh is some(none) }
+  claim if result is some(some(plan)) {
+    plan.from == parade.formations[index].picture
+      and plan.to == parade.formations[index + 1].picture
+      and parade.rhythm.beats_for(plan.steps) <= max_beats
+  }
 
   if repair_at(parade, index) is some(repair) {
     mended = try answers.mended.get(repair)
@@ -121,6 +135,17 @@ pub type Job = plan(Link) | mend(Repair)
 
 // What the planner has to do for the first change that's waiting for it.
 pub fn next_job(parade: Parade, answers: Answers) -> Job? {
+  // The planner works until no change is waiting for it.
+  claim (result is none) == every index in 0..parade.formations.size - 1 {
+    judge(parade, index, answers) is not :planning
+  }
+
+  // It's given nothing that it has answered already, and nothing whose counts differ.
+  claim if result is some(:plan(link)) { counts_match(link) and not answers.known.has(link) }
+  claim if result is some(:mend(repair)) {
+    counts_match(repair.link) and not answers.mended.has(repair)
+  }
+
   for index in 0..parade.formations.size - 1 {
     if judge(parade, index, answers) is not :planning { continue }
     if repair_at(parade, index) is some(repair) and not answers.mended.has(repair) {
@@ -180,6 +205,7 @@ spec fn is_change_at(change: Change, parade: Parade, index: Size, answers: Answe
     and change.rhythm == parade.rhythm
     and answer_at(parade, index, answers) is some(some(plan))
     and change.plan.steps == plan.steps
+    and every route in change.plan.routes { plan.routes.has(route) }
 }
 
 pub fn playable_show(parade: Parade, answers: Answers) -> Show {
@@ -227,15 +253,95 @@ pub proof fn verdicts_agree_with_the_show(parade: Parade, answers: Answers, inde
   prove every k, change in show.changes { (said[k] is :accepted(_)) == change.is_accepted() }
 }
 
-// A change that's given the beats that it asks for is accepted, whatever else has been edited.
+// A change that's given the beats that it asks for is accepted, whatever else has been edited. With
+// an edition it may be planned again first, and fewer beats may do.
 pub proof fn is_accepted_once_given(parade: Parade, edited: Parade, index: Size, answers: Answers) {
   require index + 1 < parade.formations.size and index + 1 < edited.formations.size
-  require edited.rhythm == parade.rhythm
+  require edited.rhythm == parade.rhythm and edited.edition == parade.edition
   require edited.formations[index].picture == parade.formations[index].picture
   require edited.formations[index + 1].picture == parade.formations[index + 1].picture
 
-  claim if judge(parade, index, answers) is :late(needed) {
+  claim if judge(parade, index, answers) is :late(needed)
+      and edited.formations[index + 1].id == parade.formations[index + 1].id
+      and edited.formations[index + 1].beats >= needed {
+    judge(edited, index, answers) is :accepted(_) | :planning
+  }
+
+  claim if parade.edition is none and judge(parade, index, answers) is :late(needed) {
     (judge(edited, index, answers) == :accepted(needed))
       == (edited.formations[index + 1].beats >= needed)
   }
+
+  prove link_at(edited, index) == link_at(parade, index)
+
+  if edited.formations[index + 1].id == parade.formations[index + 1].id {
+    prove handed_out_at(edited, index) == handed_out_at(parade, index)
+    prove untouched_at(edited, index) == untouched_at(parade, index)
+    if judge(parade, index, answers) is :late(needed)
+        and edited.formations[index + 1].beats >= needed {
+      prove answer_at(parade, index, answers) is some(some(late))
+        and room_at(parade, index) < late.steps <= room_at(edited, index)
+      prove answer_at(edited, index, answers) is not some(none)
+      prove if answer_at(edited, index, answers) is some(some(plan)) {
+        plan.steps <= room_at(edited, index)
+      }
+    }
+  }
+}
+
+// An edition never costs a change its acceptance, or makes it ask for more beats.
+pub proof fn is_no_worse_for_an_edition(
+  parade: Parade,
+  plain: Parade,
+  index: Size,
+  answers: Answers,
+) {
+  require index + 1 < parade.formations.size
+  require plain.edition is none
+  require plain.formations == parade.formations and plain.rhythm == parade.rhythm
+
+  spec verdict = judge(parade, index, answers)
+  claim if judge(plain, index, answers) is :accepted(_) { verdict is :accepted(_) | :planning }
+  claim if judge(plain, index, answers) is :late(afresh) {
+    verdict is :accepted(_) | :planning or (verdict is :late(needed) and needed <= afresh)
+  }
+}
+
+// A handed-out change whose pictures are untouched, and which still fits, is danced to the very
+// same routes, whatever the planner says.
+pub proof fn keeps_what_was_handed_out(
+  parade: Parade,
+  edition: Edition,
+  index: Size,
+  at: Size,
+  answers: Answers,
+) {
+  require index + 1 < parade.formations.size and parade.edition == edition
+  require edition.formation_ids.get(at) == parade.formations[index + 1].id
+
+  spec plan = edition.show.changes[at].plan
+  claim if plan.from == parade.formations[index].picture
+      and plan.to == parade.formations[index + 1].picture
+      and parade.rhythm.beats_for(plan.steps) <= parade.formations[index + 1].beats {
+    answer_at(parade, index, answers) == some(some(plan))
+  }
+}
+
+// Handing out changes nobody's steps, and from then on they don't rely on the planner's answers.
+pub proof fn handing_out_changes_no_route(
+  parade: Parade,
+  answers: Answers,
+  after: Parade,
+  later: Answers,
+  index: Size,
+) {
+  spec show = playable_show(parade, answers)
+
+  require roll.can_hand_out(parade, show) and index < show.changes.size
+  require after.edition == roll.next_edition(parade, show)
+  require after.formations == parade.formations and after.rhythm == parade.rhythm
+
+  claim answer_at(after, index, later) == some(some(show.changes[index].plan))
+
+  keeps_what_was_handed_out(after, roll.next_edition(parade, show), index, index, later)
 }

@@ -1,10 +1,11 @@
 // The roll lists the show's cards by number, and says which differ from those that people hold.
 import ./card
-import ./change { Change }
+import ./change { Change, arrives }
 import ./costume { Costume }
 import ./edition { Edition, Stamp }
 import ./numbering
 import ./parade { Parade }
+import ./rhythm { Rhythm }
 import ./show { Show }
 
 pub type Mark = draft | edition(Int)
@@ -20,6 +21,19 @@ pub fn Mark.label(self) -> Text {
 pub data Entry { key number: Int, dancer: Size, costume: Costume, mark: Mark? }
 
 pub fn entries(parade: Parade, show: Show) -> List<Entry> {
+  // Every dancer has one card, and they're in order of number.
+  claim result.size == show.cast.size
+  claim every dancer in 0..show.cast.size {
+    any entry in result { entry.dancer == dancer }
+  }
+
+  claim every i in 1..result.size { result[i - 1].number < result[i].number }
+  claim every entry in result {
+    numbering.numbers(show, parade.edition).get(entry.dancer) == entry.number
+  }
+
+  claim every entry in result { is_marked_truly(entry, parade, show) }
+
   numbers = numbering.numbers(show, parade.edition)
   is_known = is_whole(parade, show)
   unsorted = List.filled_by(numbers.size, dancer => Entry {
@@ -34,6 +48,81 @@ pub fn entries(parade: Parade, show: Show) -> List<Entry> {
   unsorted.sorted_by(entry => entry.number)
 }
 
+spec fn is_marked_truly(entry: Entry, parade: Parade, show: Show) -> Bool {
+  edition = parade.edition else return entry.mark is none
+  if not is_whole(parade, show) { return entry.mark == :draft }
+  mark = entry.mark else return false
+  is_true_mark(mark, show, entry.dancer, entry.number, edition)
+}
+
+// A card is a draft just when nobody holds the same one under its number.
+spec fn is_true_mark(mark: Mark, show: Show, dancer: Size, number: Int, edition: Edition) -> Bool {
+  match mark {
+    :draft => every holder, stamp in edition.stamps {
+      stamp.number != number or not is_same_card(show, dancer, edition.show, holder)
+    }
+    :edition(since) => any holder, stamp in edition.stamps {
+      stamp.number == number
+        and stamp.edition == since
+        and is_same_card(show, dancer, edition.show, holder)
+    }
+  }
+}
+
+spec fn is_same_card(show: Show, dancer: Size, held: Show, holder: Size) -> Bool {
+  dancer < show.cast.size
+    and holder < held.cast.size
+    and show.cast[dancer] == held.cast[holder]
+    and show.changes.size == held.changes.size
+    and every index, change in show.changes {
+      change.rhythm.pace == held.changes[index].rhythm.pace
+        and card.moves(change, dancer) == card.moves(held.changes[index], holder)
+    }
+}
+
+// Whoever dances a card that needn't be reprinted is where the stage has them, on every count.
+pub proof fn held_cards_dance_the_show(
+  show: Show,
+  dancer: Size,
+  held: Show,
+  holder: Size,
+  index: Size,
+) {
+  require is_same_card(show, dancer, held, holder) and index < show.changes.size
+
+  spec change = show.changes[index]
+  spec as_held = held.changes[index]
+  claim change.beats() == as_held.beats() and change.counts() == as_held.counts()
+  claim every count in 0..=change.counts() {
+    change.spot(dancer, count) == as_held.spot(holder, count)
+  }
+
+  claim change.advance() == as_held.advance()
+  claim change.plan.routes[dancer].end() == as_held.plan.routes[holder].end()
+
+  if index > 0 {
+    held_cards_dance_the_show(show, dancer, held, holder, index - 1)
+  }
+
+  prove every count in 0..change.counts() {
+    change.rhythm.marches_on(count) == as_held.rhythm.marches_on(count)
+  } by {
+    prove card.moves(change, dancer)[count] == card.moves(as_held, holder)[count]
+  }
+
+  march_alike(change.rhythm, as_held.rhythm, change.counts())
+  arrives(change, dancer)
+  arrives(as_held, holder)
+}
+
+proof fn march_alike(a: Rhythm, b: Rhythm, counts: Size) {
+  require counts < 1_000_000
+    and every count in 0..counts { a.marches_on(count) == b.marches_on(count) }
+  claim a.marched(counts) == b.marched(counts)
+
+  if counts > 0 { march_alike(a, b, counts - 1) }
+}
+
 // Whether the parade has changes, and the show has them all, accepted.
 pub fn is_whole(parade: Parade, show: Show) -> Bool {
   0 < card.printable_changes(show) == parade.formations.size - 1
@@ -41,6 +130,7 @@ pub fn is_whole(parade: Parade, show: Show) -> Bool {
 
 fn mark_for(show: Show, dancer: Size, number: Int, edition: Edition) -> Mark {
   require dancer < show.cast.size
+  claim is_true_mark(result, show, dancer, number, edition)
 
   holder = edition.stamps.find_where(stamp => stamp.number == number) else return :draft
   held = edition.show
@@ -66,6 +156,21 @@ pub data Upkeep { reprints: List<Int>, withdrawn: List<Int> }
 
 // Returns none if there's no edition, or if it's too soon to tell.
 pub fn upkeep(parade: Parade, show: Show) -> Upkeep? {
+  claim (result is none) == (parade.edition is none or not is_whole(parade, show))
+  claim if result is some(due) {
+    every entry in entries(parade, show) {
+      due.reprints.has(entry.number) == (entry.mark == :draft)
+    }
+  }
+
+  // Each card that people hold is withdrawn just if its number isn't in the show.
+  claim if result is some(due) and parade.edition is some(edition) {
+    every stamp in edition.stamps {
+      due.withdrawn.has(stamp.number)
+        == every entry in entries(parade, show) { entry.number != stamp.number }
+    }
+  }
+
   edition = try parade.edition
   if not is_whole(parade, show) { return none }
   roll = entries(parade, show)
@@ -83,6 +188,10 @@ pub fn can_hand_out(parade: Parade, show: Show) -> Bool {
 
 pub fn next_edition(parade: Parade, show: Show) -> Edition {
   require can_hand_out(parade, show)
+  claim result.show == show and result.number == (parade.edition?.number else 0) + 1
+  claim result.formation_ids == parade.formations[1..].map(formation => formation.id)
+  claim result.stamps.map(stamp => stamp.number) == numbering.numbers(show, parade.edition)
+  claim if parade.edition is some(earlier) { result.highest >= earlier.highest }
 
   number = (parade.edition?.number else 0) + 1
   numbers = numbering.numbers(show, parade.edition)

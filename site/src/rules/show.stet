@@ -67,6 +67,7 @@ pub fn Show.extend(edit self, plan: Plan, rhythm: Rhythm, allowed: Beats) {
     and added.plan.steps == plan.steps
     and added.rhythm == rhythm
     and added.allowed == allowed
+    and every route in added.plan.routes { plan.routes.has(route) }
 
   routes = @last_places().map(place => route_from(plan, place))
   prove routes.map(route => route.start()) == @last_places()
