@@ -107,6 +107,7 @@ fn answer_at(parade: Parade, index: Size, answers: Answers) -> Plan?? {
   require index + 1 < parade.formations.size
   spec afresh = answers.known.get(link_at(parade, index))
   claim never panics
+  claim terminates
   claim if parade.edition is none { result == afresh }
   claim if result is some(none) { afresh is some(none) }
   claim if result is some(some(plan)) {
@@ -222,6 +223,9 @@ pub fn playable_show(parade: Parade, answers: Answers) -> Show {
 
   var show = Show(parade.formations[0].picture)
   for index in 0..parade.formations.size - 1 {
+    // Each plan starts from the picture that the show has reached.
+    invariant show.changes.size == index and show.closing() == parade.formations[index].picture
+
     some(some(plan)) = answer_at(parade, index, answers) else break
     show.extend(plan, parade.rhythm, parade.formations[index + 1].beats)
   }
