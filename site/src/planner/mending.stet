@@ -1,7 +1,8 @@
 // Plans a change around the routes that have been handed out. Their dancers are pinned, and the
 // others haggle for a way round them, with more and more of the change's steps. If there's none,
 // whoever is hit has to make way, and then each of those is tried on their old route again. In a
-// crowd, one who makes way can set off an avalanche, so that's attempted several times.
+// crowd, one who makes way can set off an avalanche, so that's attempted several times. If no
+// attempt works, the change is planned afresh, and everyone is tried on their old route from there.
 import random
 import ../rules/answers { Repair }
 import ../rules/grid { Cell }
@@ -10,7 +11,7 @@ import ../rules/plan { Plan, Route }
 import ../rules/rhythm { Steps }
 import ./crowd { Crowd, straight_walker }
 import ./matching { Trip }
-import ./search { Progress }
+import ./search { Progress, Search }
 import ./traffic { Walker }
 
 // As in the search, no limit depends on a clock, so the same repair always gets the same answer.
@@ -47,6 +48,8 @@ pub type Mending {
   safe: List<Walker> = [],
   untried: List<Route> = [],
   best: List<Walker>? = none,
+  afresh: Search? = none,
+  work_limit: Int = max_work,
 }
 
 // Returns none if no standing route can be kept within the change's beats. The pictures' counts
@@ -76,11 +79,14 @@ pub fn Mending.begin(repair: Repair) -> Mending? {
 }
 
 fn pinned(route: Route, steps: Size) -> Walker {
-  track = route.lasting(steps).cells.map(cell => cell.index())
-  Walker { costume: route.costume, track, weight: firm_weight, is_pinned: true }
+  Walker { ..walker_on(route, steps), weight: firm_weight, is_pinned: true }
 }
 
-pub fn Mending.work(self) -> Int { @crowd.work }
+fn walker_on(route: Route, steps: Size) -> Walker {
+  Walker { costume: route.costume, track: route.lasting(steps).cells.map(cell => cell.index()) }
+}
+
+pub fn Mending.work(self) -> Int { @crowd.work + (@afresh?.work() else 0) }
 
 // Does one round, so that a page can draw between rounds.
 pub fn Mending.advance(edit self) -> Progress {
@@ -92,8 +98,16 @@ pub fn Mending.advance(edit self) -> Progress {
   claim never uses Clock
   claim never uses Random
 
+  if edit @afresh is some(search) {
+    return match search.advance() {
+      :searching => :searching
+      :found(plan) => @go_back_from(plan)
+      :stuck => :stuck
+    }
+  }
+
   is_safe = not @crowd.take_stock()
-  is_spent = @crowd.work > max_work
+  is_spent = @crowd.work > @work_limit
   is_stalled = @crowd.idle_rounds > firm_patience
   match @stage {
     :going_round(extra) => {
@@ -138,12 +152,17 @@ fn Mending.unpinned(self, walkers: [Walker]) -> Int {
 fn Mending.attempt(edit self) -> Progress {
   fewest = @best.map(walkers => @unpinned(walkers))
   is_worth_it = match fewest {
-    none => @attempts < first_attempts and @crowd.work <= max_work
+    none => @attempts < first_attempts and @crowd.work <= @work_limit
     some(count) =>
       count > 1 and @attempts < count * attempts_a_dancer and @crowd.work <= polishing_work
   }
 
-  if not is_worth_it { return :found(@finish(copy @best else return :stuck)) }
+  if not is_worth_it {
+    if @best is some(best) { return :found(@finish(copy best)) }
+    @afresh = Search(@repair.link.from, @repair.link.to)
+    return :searching
+  }
+
   @attempts += 1
   @allowance = (fewest else @allowance * 4 / 3) + 1
 
@@ -158,10 +177,20 @@ fn Mending.attempt(edit self) -> Progress {
   :searching
 }
 
+fn Mending.go_back_from(edit self, plan: Plan) -> Progress {
+  if plan.steps > @repair.room { return :stuck }
+  steps = min(max(plan.steps, @outset.traffic.steps) + 4, @repair.room)
+  (@safe, @untried) = (plan.routes.map(route => walker_on(route, steps)), @repair.standing)
+  @crowd = Crowd(steps, @safe, @work())
+  @afresh = none
+  @work_limit = @crowd.work + max_work
+  @go_back()
+}
+
 // Tries the next dancer who has lost their route on it again, or else ends the attempt.
 fn Mending.go_back(edit self) -> Progress {
   steps = @crowd.traffic.steps
-  while @crowd.work <= max_work and @untried.pop() is some(route) {
+  while @crowd.work <= @work_limit and @untried.pop() is some(route) {
     walkers = pinned_again(@safe, route, steps) else continue
     @crowd = Crowd(steps, walkers, @crowd.work)
     @crowd.start_over(steps)

@@ -154,3 +154,33 @@ test "making way in a solid crowd sets off no avalanche" {
     expect disturbed(repair, mended_or_panic(repair)) <= 10
   }
 }
+
+// "Give it 14 beats" leaves a change just the steps that it needs afresh, and making way may fail.
+test "with no step to spare for a huddle, a dancer who is far from it still keeps their route" {
+  set_time_limit(180s)
+  var dice = random.new(u64(each(0..100))), from = drawn("YGYG/GYGY/YGYG/GYGY"), to = copy from
+  for _ in 0..30 { shuffle_huddle(edit from, edit dice) }
+  for _ in 0..30 { shuffle_huddle(edit to, edit dice) }
+  from.paint(Cell { x: 20, y: 12 }, :blue)
+  to.paint(Cell { x: 19, y: 12 }, :blue)
+  handed_out = planned(from, to)
+  for _ in 0..3 { shuffle_huddle(edit to, edit dice) }
+
+  // Blue waits, which no fresh plan would have them do.
+  waiting = route(:blue, [(20, 12), (20, 12), (19, 12)])
+  huddled = repair_of(handed_out, from, to, planned(from, to).steps)
+  repair = Repair {
+    ..huddled,
+    standing: huddled.standing.filter(one => one.costume != :blue) + [waiting],
+  }
+
+  plan = mended_or_panic(repair)
+  expect plan.routes.has(waiting.lasting(plan.steps))
+}
+
+fn shuffle_huddle(edit picture: Picture, edit dice: random.Rng) {
+  picture.exchange(
+    Cell { x: dice.below(5), y: dice.below(4) },
+    Cell { x: dice.below(5), y: dice.below(4) },
+  )
+}
