@@ -15,7 +15,7 @@ It's written in Stet, whose pages are experimental, and it has only been tried i
 2. **Add a formation.** It starts as a copy of the selected one. *Move* and *Arrange as…* keep the counts. If you paint, each costume shows how many it has too many or too few.
 3. **Set the beats.** Each change says that it fits, how many beats it needs, or which counts differ.
 4. **Play.** *Routes* draws everyone's way, and pressing a dancer, or picking their number, follows them.
-5. **Print** from *Cards*, for everyone, one costume or one dancer.
+5. **Print** from *Cards*, for everyone, one costume or one dancer, and once there's an edition, for its new cards or the drafts.
 6. **Hand out.** That records the cards as an edition. From then on, an edit keeps the routes that it can, and the page says which cards to reprint. *Plan afresh* forgets all editions.
 
 Press `?` for the keys.
@@ -49,23 +49,25 @@ The brief and the tickets left these open, so they're decisions:
 
 - The section is 21 ranks by 13 lanes, and routes stay inside it. A step is one cell forward, back, left or right. There are six costumes, up to 16 formations, and 1 to 128 beats for a change.
 - **The march counts toward the pace.** The pace is 1, 2 or 3 steps a beat. Every 2, 4 or 8 beats, everyone spends one of those steps going forward together. Each change is counted from 1, and marches on its first beat.
-- **Who goes where.** Dancers are matched to places so that the longest walk, over all costumes, is as short as it can be. Within that length, everyone's walks are kept short, and several short ones are preferred to one long one. So nobody is matched to a further place when it saves the change no steps, though they may trade places or go round someone to avoid a collision.
+- **Who goes where,** in a change that's planned afresh. Dancers are matched to places so that the longest walk, over all costumes, is as short as it can be. Within that length, everyone's walks are kept short, and several short ones are preferred to one long one. So nobody is matched to a further place when it saves the change no steps, though they may trade places or go round someone to avoid a collision.
 - Dancers are in each other's way if the walks that they were matched to collide, even where another matching's wouldn't. If that lengthens the change enough for a matching with shorter walks, the planner goes over to that one.
+- The planner doesn't try other matchings that are just as good.
 - Skirts may brush as one dancer follows another round a corner.
 - A dancer who arrives early holds their place in the formation.
 - A change that needs more time is played running over, at the set pace.
 - The show stops before a change that has no plan, and the cards stop before the first that isn't accepted. Both say so.
 - No cards are shown while the change that they'd stop at is still being planned, as it may be just after a reload. A show that reaches that change ends there, and says that it's being planned.
-- A long card goes on to another sheet, so each of its changes has the dancer's number.
+- A long card goes on to another sheet, so each of its changes has the dancer's number and the card's mark.
 - Beats are compared within each change, as a card numbers them. So moving beats from one change to another reprints every card.
 - A formation stays the same one when it's renamed, repainted or moved. One that's added is never taken for one that was deleted.
+- With just one formation there are no cards, so the page can't tell what to reprint. With no dancers, every number is withdrawn, and there's nothing to hand out.
 - "New in edition 2" prints the cards that are marked so, and not those that have become drafts since.
 - A saved parade that can't be read stays as it is, with no download. The page says so and opens another, and the next edit moves the unreadable text to the storage key "parade.unread".
 - With a mirror on, tapping a dancer away clears the mirrored cell too, whatever its costume, as the eraser does.
 - Undo lasts until the page is left or reloaded, or another tab edits the parade.
-- "Needs 14" is for the shortest plan that was found, and the report says so. Giving it those beats always gets it accepted, since a plan doesn't depend on its beats.
+- "Needs 14" is for the shortest plan that was found, and the report says so. Giving it those beats always gets it accepted. With an edition, it's the shorter of a fresh plan and the handed-out one, if both formations are untouched. A way round the standing routes is only looked for within the beats that a change has, so fewer may turn out to do.
 - In a very crowded section, such as one with no empty cell, the planner may give up after several seconds. The change then says "No route found", and that there may be one. Nothing on the page says that there's no way through.
-- There's no "try longer". The same two formations always get the same answer.
+- There's no "try longer". The same two formations always get the same answer, or with an edition, the same parade does.
 
 ## What's proved
 
@@ -82,29 +84,40 @@ For every plan, at every pace and march:
 For every parade, however far the planner has got:
 
 - **The verdicts.** A change is called mismatched just when some costume's counts differ, and its report has each such costume once, with the counts before and after. It says "no route found" only if the planner gave up, and "planning" only until it has answered. (`rehearsal.stet`, `headcount.stet`)
-- **The cast** is exactly the dancers of the first formation, each once, numbered by costume and then from the front left. They keep their costumes, and each begins a change at the spot on the avenue where they ended the last. (`show.stet`)
+- **The cast** is exactly the dancers of the first formation, each once. With no edition they're numbered by costume and then from the front left. They keep their costumes, and each begins a change at the spot on the avenue where they ended the last. (`show.stet`)
 - **The show.** Each change joins its own two formations, with the later one's beats and the parade's rhythm. The show stops early only at a change that has no plan, and putting it together never panics. (`answers.stet`, `rehearsal.stet`)
 - **They agree.** A change is played just if it and all before it fit or need more time, and it's chosen for printing just if they all fit. It's played in the beats that it has, or if it's late, in those that it asks for. (`rehearsal.stet`)
 - **The cards.** A dancer has one move for each count, and wherever they stop reading, those moves have taken them to where the plan has them. "Samba in place" comes only once they have no steps left. (`card.stet`)
 - **The stage.** At any time, the frame is of the right change and count, and has everyone where their card's moves put them, all equally far through the next one. Any two are at least a cell apart, adding the gaps along and across the avenue. Both hold to a millionth of a cell. Round a corner that's 0.7 of a cell in a straight line, so skirts can brush. (`frame.stet`, `glide.stet`)
 
+For every edition:
+
+- **It's sound,** whether it was just handed out or read from a file. Its changes are safe and accepted, and no two of its cards have one number. (`edition.stet`)
+- **Handing out** records the show that's on the stage, with its numbers. Each change then has the very same routes, whatever the planner says, for as long as its two formations are untouched and it fits. (`roll.stet`, `rehearsal.stet`)
+- **It costs no beats.** Once the planner has answered, a change that's accepted with no edition is accepted, and a late one asks for no more than it would with none. The beats that it asks for get it accepted. (`rehearsal.stet`)
+- **Numbers.** No two dancers have one number. Whoever starts in the same cell and costume keeps theirs, and anyone else has one from their own costume, or one above the edition's highest, which never goes down. Which of those they get is only tested. (`numbering.stet`, `roll.stet`)
+- **What to reprint.** Every dancer is listed once, by number. Once every change is accepted, a card is a draft, and is listed for reprinting, just if the edition has no card with its number, start and moves. Until then all are drafts. A card of the edition is withdrawn just if nobody has its number. (`roll.stet`)
+- **Held cards.** Whoever dances a card that isn't a draft is where the show has them, on every count of every change. (`roll.stet`)
+
 It's also proved that *Move* keeps the counts (`stroke.stet`), and the compiler checks that the planner reads no clock and uses no unseeded random numbers.
 
-And it's proved that the page opens another parade over this one only after the director has said yes to a question, or it has found no work of theirs to lose (`app.stet`, in site/src). What the question says, and what counts as their work, are only tested.
+And it's proved that the page opens another parade over this one only after the director has said yes to a question, or it has found no work of theirs to lose (`app.stet`, in site/src). *Plan afresh* too takes effect only after a yes. What the questions say, and what counts as their work, are only tested.
 
-The proofs stop at these values, and none says what a view draws from them. Apart from judging a change and putting the show together, they're about calls that return, and don't rule out a panic. The claims that the page files each plan under its own formations, and asks before replacing a parade, also assume that Stet's vars and tasks behave as its model says.
+The proofs stop at these values, and none says what a view draws from them. Apart from judging a change and putting the show together, they're about calls that return, and don't rule out a panic. The claims that the page files each plan under its own formations, and asks before replacing a parade or planning afresh, also assume that Stet's vars and tasks behave as its model says.
 
 ## What's checked as it runs
 
-- That the planner's routes are safe, and at most 60 steps long. If they weren't, the page would report an error, and the change would be neither accepted nor played.
-- That a saved parade or a file is within the limits above. One that isn't is refused.
+- That the planner's routes are safe, and that they're at most 60 steps long, or within the change's beats if they go round standing routes. If they weren't, the page would report an error, and the change would be neither accepted nor played.
+- That a saved parade or a file is within the limits above, and that its edition is sound. One that isn't is refused.
 
 ## What's only tested
 
 - That the planner finds a plan. Every claim would hold of one that always gave up. It's tried on up to 140 scattered dancers, and on solid bands of up to 104 that trade places.
 - That a change asks for the fewest beats, and keeps the walks short. The matching's longest walk is compared with a plain model's for up to 273 dancers, and its other walks with every possible matching for up to six in each costume. A hundred scattered crowds in one costume are planned in just that many steps.
+- That standing routes are kept once a formation has been touched. One dancer's way round them is compared with a plain model's, among up to 100 dancers. A hundred touch-ups of the sample each disturb at most 3 dancers in a change, and 24 in solid crowds of 104 at most 10.
+- That an edition reads back from its file, and which edition a card's mark names. A small crowded parade is edited and handed out at random, and the list is compared with the cards that its dancers would hold.
 - That the page keeps planning until every change has an answer.
-- That a reprinted card matches. A crowded parade's 24 cards are compared after a reload, in a fresh browser from the downloaded file, and after many edits have been undone. They're also compared with a recording in site/src/views/handed_out, and the routes of eight more changes are pinned in site/src/planner/search.tests. A change to the planner that alters only other routes would pass.
+- That a reprinted card matches when there's no edition. A crowded parade's 24 cards are compared after a reload, in a fresh browser from the downloaded file, and after many edits have been undone. They're also compared with a recording in site/src/views/handed_out, and the routes of eight more changes are pinned in site/src/planner/search.tests. A change to the planner that alters only other routes would pass.
 - Painting, the ready-made shapes, undo, saving and files.
 - How a step eases between its two cells, the camera's speed, and the beat in the caption.
 - All that the page draws and says, including the signs and words on the cards. One test reads the sample's 77 cards off the page and dances them, without using the rules' code. Two more measure the crowd on the stage against those cards, on every count and between counts.
@@ -116,8 +129,8 @@ No test listens to the drums. Where a printout breaks between sheets, and what's
 | In site/src | |
 |-|-|
 | rules/ | Plain types and functions, with the claims |
-| planner/ | Matches dancers to places, and then has those who collide choose again until nobody does |
-| state/ | The open parade, the stroke in progress, the planning and the player |
+| planner/ | Matches dancers to places, and then has those who collide choose again until nobody does. `mending.stet` does that around an edition's routes |
+| state/ | The open parade, the stroke in progress, the planning, the handouts and the player |
 | views/ | The stage, the panels and the cards |
 
 It uses Stet's look, icons, tabs, menus, dialog, toasts, tooltips, shortcuts, uploads, sortable and undo. It leaves out extra/data_table, since a card is a strip of beats to print and nothing here is a table, and extra/zoomable, since a drag on the stage has to paint and not pan.

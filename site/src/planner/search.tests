@@ -190,9 +190,9 @@ fn bands_fingerprint(dancers: Int, costumes: Int) -> Text {
   fingerprint(packed(order), packed(order.reversed()))
 }
 
-// A file holds no routes, so if this fails, reprinted cards will collide with those that people
-// hold. Scattered dancers show a change to the matching, and bands one to the haggling. The last
-// takes most of the work that's allowed.
+// A file with no edition holds no routes, so if this fails, reprinted cards will collide with those
+// that people hold. Scattered dancers show a change to the matching, and bands one to the haggling.
+// The last takes most of the work that's allowed.
 test "the planner gives the routes that it always has" {
   set_time_limit(180s)
   expect scattered_fingerprint(20, 2) == "3bd3308d"

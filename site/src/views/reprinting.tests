@@ -36,9 +36,9 @@ fn open_saved_parade() -> BrowserTab {
   tab
 }
 
-// A file holds no routes, so its cards are planned again each time. If a change to the planner or
-// to the dancers' numbers fails this, then reprinted cards will collide with those that people
-// hold.
+// A file with no edition holds no routes, so it's planned again each time. If a change to the
+// planner or to the dancers' numbers fails this, then reprinted cards will collide with those that
+// people hold.
 test "a file that an earlier version saved gives the cards that it gave then" {
   expect whole_cards(open_saved_parade()).size == 24
 }
