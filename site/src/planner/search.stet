@@ -71,11 +71,11 @@ pub fn Search.advance(edit self) -> Progress {
   if @crowd.work > @work_limit { return @fall_back() }
   if @crowd.idle_rounds > patience {
     steps = @crowd.traffic.steps
-    if steps == max_steps { return :stuck }
+    if steps >= max_steps { return :stuck }
 
     // Once there's time for a matching with shorter walks, the longer ones save nothing.
     if @fallbacks.last()?.longest_walk() == steps + 1 { return @fall_back() }
-    @crowd.start_over(steps + 1)
+    @add_step()
   }
 
   @crowd.haggle()
@@ -87,6 +87,12 @@ fn Search.fall_back(edit self) -> Progress {
   if @fallbacks.is_empty() { return :stuck }
   self = start_on_quickest(@from, @to, @fallbacks, @crowd.work)
   :searching
+}
+
+fn Search.add_step(edit self) {
+  proved require @crowd.traffic.steps < max_steps
+
+  @crowd.start_over(@crowd.traffic.steps + 1)
 }
 
 fn Search.finish(edit self) -> Plan {

@@ -29,7 +29,7 @@ pub type Show {
     }
   }
 
-// Dancers are numbered by costume, and then from the front left.
+// The cast is in order of costume, and then from the front left.
 spec fn comes_before(a: Place, b: Place) -> Bool {
   if a.costume != b.costume { return Int(a.costume) < Int(b.costume) }
   a.cell.x > b.cell.x or (a.cell.x == b.cell.x and a.cell.y < b.cell.y)
