@@ -17,6 +17,7 @@ It's written in Stet, whose pages are experimental, and it has only been tried i
 4. **Play.** *Routes* draws everyone's way, and pressing a dancer, or picking their number, follows them.
 5. **Print** from *Cards*, for everyone, one costume or one dancer, and once there's an edition, for its new cards or the drafts.
 6. **Hand out.** That records the cards as an edition. From then on, an edit keeps the routes that it can, and the page says which cards to reprint. *Plan afresh* forgets all editions.
+7. **Drop out.** The button on a card takes that dancer out of every formation, and needs no hand-out.
 
 Press `?` for the keys.
 
@@ -45,6 +46,15 @@ Once cards have been handed out:
 - *Hand out* is enabled when there are cards, every change is accepted, and there's no edition yet or something to reprint or withdraw. *Plan afresh* asks first. Undo takes back either.
 - A file with a damaged or unsafe edition is refused. Older saves and files open with no edition.
 
+When a dancer drops out:
+
+- Just that dancer is erased from every formation, at the places on their card, and nobody else is moved in any of them.
+- A handed-out number that has dropped out is never given to anyone else, unless that's undone or the director plans afresh.
+- If there's an edition, the show as it then stands becomes the latest one, with the same edition number and marks. So there's nothing to reprint, withdraw or hand out.
+- **The exception is when someone else's card is a draft.** Recording the show would take that card off the list while its dancer still holds the old one, or none. So then the edition only loses the card of the dancer who left. The others are planned around it as after any edit, and what's still to be reprinted or withdrawn stays listed until *Hand out*.
+- With no edition it only erases, and the others are numbered and planned as after any edit.
+- *Drop out* doesn't ask, isn't printed, and one Undo takes it all back. It's disabled until every change is accepted, and for the only dancer left.
+
 The brief and the tickets left these open, so they're decisions:
 
 - The section is 21 ranks by 13 lanes, and routes stay inside it. A step is one cell forward, back, left or right. There are six costumes, up to 16 formations, and 1 to 128 beats for a change.
@@ -62,6 +72,9 @@ The brief and the tickets left these open, so they're decisions:
 - A formation stays the same one when it's renamed, repainted or moved. One that's added is never taken for one that was deleted.
 - With just one formation there are no cards, so the page can't tell what to reprint. With no dancers, every number is withdrawn, and there's nothing to hand out.
 - "New in edition 2" prints the cards that are marked so, and not those that have become drafts since.
+- A newcomer who drops out before their card is handed out doesn't use up its number.
+- If the holder of an edition's last card drops out, leaving only newcomers, the edition stays with no cards, so that its numbers aren't given again.
+- A double click on *Drop out* counts as one press, since the next card slides under the pointer.
 - A saved parade that can't be read stays as it is, with no download. The page says so and opens another, and the next edit moves the unreadable text to the storage key "parade.unread".
 - With a mirror on, tapping a dancer away clears the mirrored cell too, whatever its costume, as the eraser does.
 - Undo lasts until the page is left or reloaded, or another tab edits the parade.
