@@ -19,6 +19,11 @@ pub fn Picture.paint(edit self, cell: Cell, costume: Costume?) {
   @cells[cell.index()] = costume
 }
 
+pub fn Picture.erased(take self, cell: Cell) -> Picture {
+  @paint(cell, none)
+  self
+}
+
 // Exchanges what stands in two cells, either of which may be empty.
 pub fn Picture.exchange(edit self, a: Cell, b: Cell) {
   claim every costume: Costume { @count(costume) == (old self).count(costume) }

@@ -81,6 +81,19 @@ pub fn Plan.checked(from: Picture, to: Picture, steps: Steps, routes: [Route]) -
   Plan { from, to, steps, routes }
 }
 
+// The others walk as they did, and the plan ends as the last of them arrives, as it would if it
+// were read from a file.
+pub fn Plan.without(self, dancer: Size) -> Plan {
+  require dancer < @routes.size
+
+  var others = copy @routes
+  gone = others.remove(dancer)
+  steps = others.map(route => route.arrival()).max() else 0
+  (from, to) = (@from.erased(gone.start().cell), @to.erased(gone.end().cell))
+  Plan.checked(from, to, steps, others.map(route => route.lasting(steps)))
+    else panic("the others were safe with them")
+}
+
 proof fn keeps_the_counts(from: Picture, to: Picture, steps: Steps, routes: [Route]) {
   require is_safe(from, to, steps, routes)
   claim every costume: Costume { from.count(costume) == to.count(costume) } by {

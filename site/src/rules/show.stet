@@ -85,6 +85,16 @@ fn route_from(plan: Plan, place: Place) -> Route {
   plan.routes.first_where(route => route.start() == place) else panic("no route starts there")
 }
 
+// The dancers after this one each have an index that's one lower.
+pub fn Show.without(self, dancer: Size) -> Show {
+  require dancer < @cast.size
+
+  var cast = copy @cast
+  gone = cast.remove(dancer)
+  changes = @changes.map(change => Change { ..change, plan: change.plan.without(dancer) })
+  Show { opening: @opening.erased(gone.cell), cast, changes }
+}
+
 // How many beats pass before the change that has this index, or before the end.
 pub fn Show.beats_before(self, index: Size) -> Int {
   require index <= @changes.size

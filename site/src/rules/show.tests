@@ -1,5 +1,5 @@
 import ../planner/search { planned }
-import ./helpers { drawn }
+import ./helpers { drawn, route }
 
 // Every change gets four beats, at a step a beat.
 pub fn show_of(pictures: [Str]) -> Show {
@@ -34,4 +34,14 @@ test "a change that runs over makes the show longer" {
   show = show_of(["Y", ".....Y", "....Y"])
   expect show.beats_before(1) == 7 and show.beats() == 11
   expect show.advance_before(1) == 2 and show.advance_before(2) == 3
+}
+
+test "without a dancer, the others still wait for them, and a change ends with the last to arrive" {
+  show = show_of([".Y/G", "/..G/.Y"])
+  expect show.changes[0].plan.steps == 3
+  (gold, green) = (show.without(1), show.without(0))
+  expect gold.opening == drawn(".Y") and gold.changes[0].plan.to == drawn("//.Y")
+  expect gold.changes[0].plan.routes == [route(:gold, [(1, 0), (1, 0), (1, 1), (1, 2)])]
+  expect green.changes[0].plan.routes == [route(:green, [(0, 1), (1, 1), (2, 1)])]
+  expect green.without(0) == show_of(["", ""])
 }
