@@ -13,7 +13,7 @@ pub type Edition {
   pub readonly show: Show,
   // The formation that each change of the show leads into.
   pub readonly formation_ids: List<Int>,
-  // One for each dancer of the show.
+  // One for each dancer of the show. There are none if everyone who had a card has dropped out.
   pub readonly stamps: List<Stamp>,
 }
   claim is_sound(@number, @highest, @show, @formation_ids, @stamps)
@@ -29,7 +29,7 @@ pub spec fn is_sound(
     and (every change in show.changes { change.is_accepted() })
     and formation_ids.size == show.changes.size
     and formation_ids.all_distinct(id => id)
-    and 1 <= stamps.size == show.cast.size
+    and stamps.size == show.cast.size
     and stamps.all_distinct(stamp => stamp.number)
     and every stamp in stamps {
       1 <= stamp.number <= highest and 1 <= stamp.edition <= number
@@ -55,13 +55,21 @@ pub fn Edition.checked(
   if show.changes.is_empty() or show.changes.size >= max_formations { return none }
   if not show.changes.all(change => change.is_accepted()) { return none }
   if formation_ids.size != show.changes.size or has_repeats(formation_ids) { return none }
-  if stamps.is_empty() or stamps.size != show.cast.size { return none }
+  if stamps.size != show.cast.size { return none }
   if has_repeats(stamps.map(stamp => stamp.number)) { return none }
   if not stamps.all(stamp => 1 <= stamp.number <= highest and 1 <= stamp.edition <= number) {
     return none
   }
 
   Edition { number, highest, show, formation_ids, stamps }
+}
+
+// `highest` stays, so that the number isn't given again.
+pub fn Edition.without(self, number: Int) -> Edition {
+  holder = @stamps.find_where(stamp => stamp.number == number) else return self
+  var stamps = copy @stamps
+  stamps.remove(holder)
+  Edition { ..self, show: @show.without(holder), stamps }
 }
 
 fn has_repeats(values: [Int]) -> Bool {

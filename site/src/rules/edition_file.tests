@@ -63,11 +63,11 @@ test "a damaged or unsafe edition is refused" {
   expect json.try_decode<Edition>(saved.replace(right, wrong)) is none
 }
 
-test "an edition with no cards or no changes is refused" {
-  change = `{"formation_id":2,"picture":[],"beats":4,"rhythm":{}}`
+test "an edition with no changes, or with dancers and no cards, is refused" {
+  change = `{"formation_id":2,"picture":["Y"],"beats":4,"rhythm":{}}`
   card = `{"number":1,"edition":1,"start":"A21","routes":[]}`
   rest = each(
-    `"opening":[],"cards":[],"changes":[` + change + "]}",
+    `"opening":["Y"],"cards":[],"changes":[` + change + "]}",
     `"opening":["Y"],"changes":[],"cards":[` + card + "]}",
   )
 

@@ -128,7 +128,7 @@ pub fn is_whole(parade: Parade, show: Show) -> Bool {
   0 < card.printable_changes(show) == parade.formations.size - 1
 }
 
-fn mark_for(show: Show, dancer: Size, number: Int, edition: Edition) -> Mark {
+pub fn mark_for(show: Show, dancer: Size, number: Int, edition: Edition) -> Mark {
   require dancer < show.cast.size
   claim is_true_mark(result, show, dancer, number, edition)
 

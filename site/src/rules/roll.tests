@@ -8,11 +8,11 @@ pub fn handed_out(parade: Parade) -> Parade {
   Parade { ..parade, edition: next_edition(parade, show_for(parade)) }
 }
 
-fn marks(parade: Parade) -> List<Text> {
+pub fn marks(parade: Parade) -> List<Text> {
   entries(parade, show_for(parade)).map(entry => "{entry.number} {entry.mark?.label() else "-"}")
 }
 
-fn redrawn(parade: Parade, pictures: [Str]) -> Parade {
+pub fn redrawn(parade: Parade, pictures: [Str]) -> Parade {
   Parade { ..parade_of(pictures), edition: parade.edition }
 }
 

@@ -85,6 +85,13 @@ fn route_from(plan: Plan, place: Place) -> Route {
   plan.routes.first_where(route => route.start() == place) else panic("no route starts there")
 }
 
+// Where a dancer's card has them in the formation that has this index.
+pub fn Show.place(self, dancer: Size, index: Size) -> Place {
+  require dancer < @cast.size and index <= @changes.size
+
+  if index == 0 { @cast[dancer] } else { @changes[index - 1].plan.routes[dancer].end() }
+}
+
 // The dancers after this one each have an index that's one lower.
 pub fn Show.without(self, dancer: Size) -> Show {
   require dancer < @cast.size

@@ -3,6 +3,7 @@ import random
 import ./answers { Answers }
 import ./card
 import ./costume { Costume }
+import ./dropout { dropped }
 import ./edition { Edition }
 import ./grid { Cell }
 import ./helpers { drawn, parade_of, placed }
@@ -169,5 +170,45 @@ test "whatever is edited, the listed cards are just those that people don't hold
     parade = handed_out(parade)
     expect json.decode<Parade>(json.encode(parade)) == parade
     expect papers(parade) == held and reprints(parade) == []
+  }
+}
+
+test "whoever drops out between edits, the list stays true and their number is never given again" (
+  edits: Edits,
+  seed: u16,
+) {
+  set_time_limit(240s)
+  var dice = random.new(seed), parade = parade_of(["YYG/GB.Y/.B", "..YG/YB.G/B.Y", ".GY/B..YY/GB"])
+  for index in 1..3 { parade.formations[index].beats = 12 }
+  var held = papers(parade), retired = List<Int>()
+  parade = handed_out(parade)
+  for kind in edits {
+    apply(edit parade, kind, edit dice)
+    if dice.below(2) == 0 and roll.can_hand_out(parade, show_for(parade)) {
+      held = papers(parade)
+      parade = handed_out(parade)
+    }
+
+    var wanted = papers(parade)
+    if dice.below(2) == 0 and dropout.is_allowed(parade, show_for(parade)) {
+      number = wanted.keys()[dice.below(wanted.size)]
+      parade = dropped(parade, number)
+      if held.has(number) { retired.push(number) }
+      held.retain((other, _) => other != number)
+      wanted.retain((other, _) => other != number)
+
+      // If the others all hold their cards, they keep them, and there's nothing to withdraw.
+      if wanted.all((other, paper) => held.get(other) == paper) {
+        expect papers(parade) == wanted
+        held = wanted
+      }
+
+      wanted = papers(parade)
+    }
+
+    expect not retired.any(number => wanted.has(number))
+    due = roll.upkeep(parade, show_for(parade)) else continue
+    expect due.reprints == wanted.keys().filter(number => held.get(number) != wanted.get(number))
+    expect due.withdrawn == held.keys().filter(number => not wanted.has(number))
   }
 }
