@@ -6,11 +6,13 @@ import extra/sortable
 import extra/undo
 import widgets/toasts
 import ../rules/change { Beats }
+import ../rules/dropout
 import ../rules/edition { Edition }
 import ../rules/parade { Parade, Tempo }
 import ../rules/picture { Picture }
 import ../rules/rhythm { MarchGap, Pace }
 import ../rules/sample
+import ../rules/show { Show }
 
 // Undo goes back to the formation that was changed, so that what it did can be seen.
 data Version { parade: Parade, selected_id: Int }
@@ -59,6 +61,8 @@ pub fn set_picture(picture: Picture) {
 pub fn set_edition(edition: Edition) { change(it => it.edition = edition) }
 
 pub fn forget_editions() { change(it => it.edition = none) }
+
+pub fn drop_out(show: Show, dancer: Size) { change(it => it = dropout.without(it, show, dancer)) }
 
 pub fn step_back() {
   var current = version()

@@ -27,6 +27,9 @@ h3 { font-size: 0.875rem }
 .owner { float: right; margin-inline-start: 0.5rem; color: #5b526e; font-size: 0.68rem }
 .mark { flex: none; padding: 0 0.4rem; border: 1px solid; border-radius: 0.25rem; white-space: nowrap }
 .mark.draft { border-style: dashed; color: #a3200f }
+.intro { display: flex; align-items: center; justify-content: space-between; gap: 0.5rem }
+button { flex: none; background: #ebe4f3; color: inherit }
+button:enabled:hover { background: #ddd6e6 }
 .unfinished { font-weight: 700 }
 
 /* These have no number of their own, so they stay on a sheet with the last change. */
@@ -56,3 +59,7 @@ circle { fill: var(--costume); stroke: #1e1630; stroke-width: 0.3 }
 .beats .marching { background: #ebe4f3 }
 
 footer { display: flex; flex-wrap: wrap; gap: 0 0.6rem; margin-top: auto; color: #5b526e; font-size: 0.68rem }
+
+@media print {
+  button { display: none }
+}

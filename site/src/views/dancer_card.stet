@@ -3,6 +3,7 @@ import ../rules/card { Move }
 import ../rules/change { Change }
 import ../rules/grid
 import ../rules/roll { Entry }
+import ../state/handouts
 import ../state/planning
 import ../state/studio
 import ./figures { Swatch, dots, line_through }
@@ -23,10 +24,22 @@ pub view DancerCard(entry: Entry, change_count: Size, is_whole: Bool) {
         <strong class="mark" class.draft={mark == :draft}>{mark.label()}</strong>
       }
     </header>
-    <p class="start">
-      "Start in {studio.parade.name_at(0)} at "<b>{place.cell.label()}</b>
-      ": lane {grid.lane_letter(place.cell.y)} from the left, rank {grid.rank_number(place.cell.x)} from the front."
-    </p>
+    <div class="intro">
+      <p class="start">
+        "Start in {studio.parade.name_at(0)} at "<b>{place.cell.label()}</b>
+        ": lane {grid.lane_letter(place.cell.y)} from the left, rank {grid.rank_number(place.cell.x)} from the front."
+      </p>
+
+      // A double click's second half would drop out whoever has this card's place or number next.
+      <button
+        class="small"
+        aria-label="Drop out No. {entry.number}"
+        disabled={not handouts.can_drop_out}
+        on.click={if event.click_count < 2 { handouts.drop_out(entry.number) }}
+      >
+        "Drop out"
+      </button>
+    </div>
     for index, change in planning.show.changes key index {
       if index < change_count { <Leg change={change} index={index} entry={entry}/> }
     }

@@ -9,7 +9,7 @@ import ./reprinting { card_lines }
 
 with test_tabs
 
-fn hand_out(tab: BrowserTab) {
+pub fn hand_out(tab: BrowserTab) {
   tab.click("Cards")
   tab.click("Hand out")
 }
@@ -26,12 +26,12 @@ fn open_handed_out(formations: [Picture], beats: Int) -> BrowserTab {
   tab
 }
 
-fn open_trio() -> BrowserTab {
+pub fn open_trio() -> BrowserTab {
   open_handed_out([placed("A5 C5 E5"), placed("A3 C3 E3"), placed("A1 C1 E1")], 8)
 }
 
 // Drags a tool through cells such as "E3 F3", and goes back to the cards.
-fn use_tool(tab: BrowserTab, tool: Str, formation: Str, cells: Str) {
+pub fn use_tool(tab: BrowserTab, tool: Str, formation: Str, cells: Str) {
   tab.click("Avenue")
   select(tab, formation)
   tab.click(tool)
@@ -43,7 +43,7 @@ fn use_tool(tab: BrowserTab, tool: Str, formation: Str, cells: Str) {
   tab.click("Cards")
 }
 
-fn set_beats(tab: BrowserTab, formation: Str, beats: Int) {
+pub fn set_beats(tab: BrowserTab, formation: Str, beats: Int) {
   tab.click("Avenue")
   select(tab, formation)
   tab.type(css("#beats"), "{beats}")
@@ -51,15 +51,15 @@ fn set_beats(tab: BrowserTab, formation: Str, beats: Int) {
   wait(500ms)
 }
 
-fn undo(tab: BrowserTab) {
+pub fn undo(tab: BrowserTab) {
   tab.click("Undo")
   wait(500ms)
 }
 
-fn upkeep(tab: BrowserTab) -> Text { tab.texts(css(".upkeep p")).join(" ") }
+pub fn upkeep(tab: BrowserTab) -> Text { tab.texts(css(".upkeep p")).join(" ") }
 
 // Each card's number, start and mark.
-fn cards(tab: BrowserTab) -> List<Text> {
+pub fn cards(tab: BrowserTab) -> List<Text> {
   (titles, starts, marks) =
     (tab.texts(css("article h2")), tab.texts(css(".start b")), tab.texts(css(".mark")))
   List.filled_by(
@@ -68,7 +68,7 @@ fn cards(tab: BrowserTab) -> List<Text> {
   )
 }
 
-fn count_on_the_avenue(tab: BrowserTab) -> List<Text> {
+pub fn count_on_the_avenue(tab: BrowserTab) -> List<Text> {
   tab.click("Avenue")
   said = tab.texts(css(".reprint-count"))
   tab.click("Cards")
@@ -213,7 +213,7 @@ fn open_mixed_trio() -> BrowserTab {
   tab
 }
 
-fn everything_on_cards(tab: BrowserTab) -> List<Text> {
+pub fn everything_on_cards(tab: BrowserTab) -> List<Text> {
   wait(500ms)
   tab.click("Cards")
   tab.texts(css("article")) + [upkeep(tab)]

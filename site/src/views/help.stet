@@ -28,7 +28,7 @@ pub view Help() {
       </li>
       <li>
         <b>"Hand them out."</b>
-        " Later edits then keep the numbers and routes that they can, and Cards says which to reprint."
+        " Later edits then keep the numbers and routes that they can, and Cards says which to reprint. If someone leaves, press Drop out on their card."
       </li>
     </ol>
     <h3>"Keys"</h3>

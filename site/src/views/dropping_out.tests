@@ -1,0 +1,148 @@
+// One press takes a dancer out of the parade, and costs no cards.
+import json
+import test_tabs { BrowserTab, css, open_tab, wait }
+import ../helpers { open_whole }
+import ../rules/helpers as pictures { parade_of, placed }
+import ../rules/parade { Parade }
+import ../rules/picture { Picture }
+import ../rules/sample
+import ./editions {
+  cards, count_on_the_avenue, everything_on_cards, hand_out, open_trio, set_beats, undo, upkeep,
+  use_tool,
+}
+import ./file_menu { open_text, pick }
+import ./reprinting { card_lines }
+
+with test_tabs
+
+fn drop_out(tab: BrowserTab, number: Int) {
+  tab.click("Drop out No. {number}")
+  wait(500ms)
+  expect tab.is_visible("No. {number} has dropped out.")
+}
+
+fn saved_pictures(tab: BrowserTab) -> List<Picture> {
+  saved = tab.stored(:unsent, "parade") else panic("nothing was saved")
+  json.decode<Parade>(saved).formations.map(formation => formation.picture)
+}
+
+test "a dropout empties the dancer's cells, needs no hand-out, and one Undo takes it back" {
+  tab = open_trio()
+  before = everything_on_cards(tab)
+  expect tab.texts(css("article button")) == List.filled(3, Text("Drop out"))
+  drop_out(tab, 1)
+  expect saved_pictures(tab) == [placed("C5 E5"), placed("C3 E3"), placed("C1 E1")]
+  expect cards(tab) == ["No. 2 C5 Edition 1", "No. 3 E5 Edition 1"]
+  expect tab.texts(css(".summary")) == List.filled(4, Text("2 forward"))
+  expect upkeep(tab) == "No cards to reprint." and tab.is_disabled("Hand out")
+
+  undo(tab)
+  expect cards(tab)[0] == "No. 1 A5 Edition 1" and upkeep(tab) == "No cards to reprint."
+  expect everything_on_cards(tab) == before
+}
+
+test "a newcomer doesn't get the number of a dancer who dropped out, even after a reload" {
+  tab = open_trio()
+  drop_out(tab, 3)
+  tab.reload()
+  for i, cell in ["E5", "E3", "E1"] { use_tool(tab, "Gold", "Formation {i + 1}", cell) }
+  expect upkeep(tab) == "1 card to reprint: No. 4."
+  hand_out(tab)
+  expect cards(tab) == ["No. 1 A5 Edition 1", "No. 2 C5 Edition 1", "No. 4 E5 Edition 2"]
+}
+
+test "a dropout from the sample leaves the other 76 cards as they were, in its file too" {
+  set_time_limit(180s)
+  tab = open_tab("/")
+  wait(1s)
+  hand_out(tab)
+  (lines, marked) = (card_lines(tab), cards(tab))
+  drop_out(tab, 4)
+
+  var expected = sample.parade().formations.map(formation => formation.picture)
+  for index, label in ["E6", "F9", "H5", "H9", "J5"] {
+    expected[index].paint(placed(label).places()[0].cell, none)
+  }
+
+  pick(tab, "Download this parade")
+  [file] = tab.downloads() else panic("there should be one download")
+  other = open_tab("/", browser: "print shop")
+  open_text(other, file.body)
+  other.click("Cards")
+  for one in [tab, other] {
+    expect saved_pictures(one) == expected and upkeep(one) == "No cards to reprint."
+    expect card_lines(one) == lines[..3] + lines[4..] and cards(one) == marked[..3] + marked[4..]
+  }
+}
+
+test "the other cards keep their editions, and the last dancer can't drop out" {
+  tab = open_trio()
+  use_tool(tab, "Move", "Formation 2", "E3 F3")
+  hand_out(tab)
+  drop_out(tab, 2)
+  expect cards(tab) == ["No. 1 A5 Edition 1", "No. 3 E5 Edition 2"]
+  tab.type("Cards to print", "New in edition 2")
+  expect cards(tab) == ["No. 3 E5 Edition 2"] and tab.is_enabled("Drop out No. 3")
+  tab.type("Cards to print", "All")
+  drop_out(tab, 1)
+  expect tab.is_disabled("Drop out No. 3")
+}
+
+fn open_trio_with_no_edition() -> BrowserTab {
+  var parade = parade_of(["", "", ""])
+  for index, cells in ["A5 C5 E5", "A3 C3 E3", "A1 C1 E1"] {
+    parade.formations[index].picture = placed(cells)
+    parade.formations[index].beats = 8
+  }
+
+  tab = open_whole(parade)
+  tab.click("Cards")
+  tab
+}
+
+test "with no edition it only erases, and the others are numbered again" {
+  tab = open_trio_with_no_edition()
+  drop_out(tab, 1)
+  expect cards(tab) == ["No. 1 C5 -", "No. 2 E5 -"]
+  expect not tab.screen().contains("reprint") and count_on_the_avenue(tab) == []
+}
+
+test "nobody can drop out until every change is accepted" {
+  tab = open_trio()
+  use_tool(tab, "Erase", "Formation 3", "A1")
+  for number in 1..=3 { expect tab.is_disabled("Drop out No. {number}") }
+  undo(tab)
+  for number in 1..=3 { expect tab.is_enabled("Drop out No. {number}") }
+  set_beats(tab, "Formation 3", 2)
+  tab.click("Cards")
+  for number in 1..=3 { expect tab.is_disabled("Drop out No. {number}") }
+}
+
+test "neither the button nor its notice is printed" {
+  tab = open_trio()
+  drop_out(tab, 1)
+  expect tab.is_visible(css("article button"))
+  tab.set_printing(true)
+  expect tab.is_visible("No. 2 · Gold") and not tab.is_visible(css("article button"))
+  expect not tab.is_visible("No. 1 has dropped out.")
+}
+
+test "a dropout doesn't hide someone else's card that has still to be reprinted" {
+  tab = open_trio()
+  use_tool(tab, "Move", "Formation 2", "E3 F3")
+  drop_out(tab, 1)
+  expect cards(tab) == ["No. 2 C5 Edition 1", "No. 3 E5 Draft"]
+  expect upkeep(tab) == "1 card to reprint: No. 3."
+  hand_out(tab)
+  expect cards(tab) == ["No. 2 C5 Edition 1", "No. 3 E5 Edition 2"]
+}
+
+// After an Undo the plans are known, so the same button is at once the next No. 1's.
+test "a double click drops out just one dancer" {
+  tab = if each(true, false) { open_trio() } else { open_trio_with_no_edition() }
+  drop_out(tab, 1)
+  undo(tab)
+  tab.double_click("Drop out No. 1")
+  wait(500ms)
+  expect tab.texts(css(".start b")) == ["C5", "E5"]
+}
