@@ -1,7 +1,8 @@
 // What a dancer's card tells them to do. Its directions are the dancer's own, facing down the
 // avenue.
 import ./change { Change, Spot }
-import ./show { Show }
+import ./plan { is_cut_from, skipping }
+import ./show { Show, is_without }
 
 // A dancer who waits has further to go, and one who holds has arrived.
 pub table Move | sign: Str | meaning: Str          | dx: Int | dy: Int {
@@ -60,6 +61,42 @@ pub fn moves(change: Change, dancer: Size) -> List<Move> {
   }
 
   List.filled_by(change.counts(), count => move_on(change, dancer, count))
+}
+
+// Taking one dancer out of an accepted change alters no move on anyone else's card.
+pub proof fn keeps_its_moves(change: Change, whole: Change, gone: Size, dancer: Size) {
+  require is_without(change, whole, gone)
+    and whole.is_accepted()
+    and dancer < change.plan.routes.size
+
+  spec before = skipping(gone, dancer)
+  claim moves(change, dancer) == moves(whole, before)
+
+  prove change.counts() == whole.counts()
+  prove every count in 0..change.counts() {
+    move_on(change, dancer, count) == move_on(whole, before, count)
+  } by {
+    keeps_its_move(change, dancer, whole, before, count)
+  }
+}
+
+proof fn keeps_its_move(change: Change, dancer: Size, whole: Change, before: Size, count: Size) {
+  require dancer < change.plan.routes.size and before < whole.plan.routes.size
+  require change.rhythm == whole.rhythm and count < change.counts() and count < whole.counts()
+
+  spec cut = change.plan.routes[dancer]
+  spec route = whole.plan.routes[before]
+
+  require is_cut_from(cut, route)
+
+  claim move_on(change, dancer, count) == move_on(whole, before, count)
+
+  spec from = change.rhythm.free_counts(count)
+  prove change.spot(dancer, count) == whole.spot(before, count)
+  prove change.spot(dancer, count + 1) == whole.spot(before, count + 1)
+  prove every step, cell in cut.cells { cell == route.cells[step] }
+  prove (every step in from..cut.cells.size { cut.cells[step] == cut.end().cell })
+    == every step in from..route.cells.size { route.cells[step] == route.end().cell }
 }
 
 // The dancer's own steps in words, such as "3 left, wait 1, 2 forward".

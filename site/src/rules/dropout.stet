@@ -1,7 +1,10 @@
 // Takes a dancer out of the parade, and their card out of its edition.
+import ./answers { Answers }
 import ./edition { Edition, Stamp }
+import ./grid { Cell }
 import ./numbering
 import ./parade { Formation, Parade }
+import ./rehearsal
 import ./roll
 import ./show { Show }
 
@@ -12,6 +15,18 @@ pub fn is_allowed(parade: Parade, show: Show) -> Bool {
 // The show has to be the parade's own.
 pub fn without(parade: Parade, show: Show, dancer: Size) -> Parade {
   require is_allowed(parade, show) and dancer < show.cast.size
+  claim result.title == parade.title and result.tempo == parade.tempo
+  claim result.rhythm == parade.rhythm and result.formations.size == parade.formations.size
+
+  // Each formation loses the one cell that's on the dancer's card, and nothing else changes.
+  claim every index, after in result.formations {
+    is_erased(after, parade.formations[index], show.place(dancer, index).cell)
+  }
+
+  claim (result.edition is none) == (parade.edition is none)
+  claim if parade.edition is some(latest) and result.edition is some(after) {
+    is_left_by(after, latest, numbering.numbers(show, parade.edition)[dancer])
+  }
 
   formations = List.filled_by(parade.formations.size, index => Formation {
     ..parade.formations[index],
@@ -22,9 +37,29 @@ pub fn without(parade: Parade, show: Show, dancer: Size) -> Parade {
   Parade { ..parade, formations, edition }
 }
 
+spec fn is_erased(after: Formation, before: Formation, gone: Cell) -> Bool {
+  after.id == before.id
+    and after.name == before.name
+    and after.beats == before.beats
+    and every cell: Cell {
+      after.picture.at(cell) == if cell == gone { none } else { before.picture.at(cell) }
+    }
+}
+
+// The dancer's number is retired if it was ever handed out, and so are all that were before. Each
+// card is still one that somebody holds, with its number and mark, so no reprint is hidden.
+spec fn is_left_by(after: Edition, before: Edition, gone: Int) -> Bool {
+  after.number == before.number
+    and after.highest == before.highest
+    and (gone > before.highest or after.has_retired(gone))
+    and (every number: Int { not before.has_retired(number) or after.has_retired(number) })
+    and after.has_only_cards_of(before)
+}
+
 // The show becomes the edition, unless that would pass off a draft as a card that someone holds.
 fn edition_without(parade: Parade, show: Show, dancer: Size, latest: Edition) -> Edition {
   require is_allowed(parade, show) and dancer < show.cast.size
+  claim is_left_by(result, latest, numbering.numbers(show, parade.edition)[dancer])
 
   var numbers = numbering.numbers(show, parade.edition)
   number = numbers.remove(dancer)
@@ -38,6 +73,16 @@ fn edition_without(parade: Parade, show: Show, dancer: Size, latest: Edition) ->
 // Returns none if any card is a draft.
 fn held_stamps(show: Show, numbers: [Int], latest: Edition) -> List<Stamp>? {
   require numbers.size == show.cast.size
+  claim if result is some(stamps) {
+    stamps.size == numbers.size and every dancer, stamp in stamps {
+      stamp.number == numbers[dancer]
+        and roll.mark_for(show, dancer, stamp.number, latest) == :edition(stamp.edition)
+    }
+  }
+
+  claim if result is none {
+    any dancer, number in numbers { roll.mark_for(show, dancer, number, latest) == :draft }
+  }
 
   var stamps = List<Stamp>()
   for dancer, number in numbers {
@@ -46,4 +91,14 @@ fn held_stamps(show: Show, numbers: [Int], latest: Edition) -> List<Stamp>? {
   }
 
   stamps
+}
+
+// The cell that each formation loses has the dancer's own costume, so the counts still match.
+pub proof fn erases_one_costume(parade: Parade, answers: Answers, dancer: Size, index: Size) {
+  spec show = rehearsal.playable_show(parade, answers)
+
+  require is_allowed(parade, show) and dancer < show.cast.size and index < parade.formations.size
+
+  claim parade.formations[index].picture.at(show.place(dancer, index).cell)
+    == show.cast[dancer].costume
 }

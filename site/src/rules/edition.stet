@@ -1,6 +1,9 @@
 // An edition is the cards as they were last handed out.
+import ./card
 import ./edition_file { SavedEdition }
 import ./parade { max_formations }
+import ./plan { skipping }
+import ./roll { is_same_card }
 import ./show { Show }
 
 // A handed-out card's number, and the edition in which it last changed.
@@ -64,12 +67,43 @@ pub fn Edition.checked(
   Edition { number, highest, show, formation_ids, stamps }
 }
 
+// A retired number is on no card, and is too low to be given as a new one.
+pub spec fn Edition.has_retired(self, number: Int) -> Bool {
+  number <= @highest and every stamp in @stamps { stamp.number != number }
+}
+
+// Each of its cards is in the other edition too, with the same number, mark, start and moves.
+pub spec fn Edition.has_only_cards_of(self, other: Edition) -> Bool {
+  every dancer, stamp in @stamps {
+    any holder, held in other.stamps {
+      held == stamp and is_same_card(@show, dancer, other.show, holder)
+    }
+  }
+}
+
 // `highest` stays, so that the number isn't given again.
 pub fn Edition.without(self, number: Int) -> Edition {
+  claim result.number == @number and result.highest == @highest
+  claim every stamp in result.stamps { @stamps.has(stamp) and stamp.number != number }
+  claim every stamp in @stamps { stamp.number == number or result.stamps.has(stamp) }
+  claim result.has_only_cards_of(self)
+
   holder = @stamps.find_where(stamp => stamp.number == number) else return self
   var stamps = copy @stamps
   stamps.remove(holder)
-  Edition { ..self, show: @show.without(holder), stamps }
+  rest = @show.without(holder)
+  prove every kept, stamp in stamps {
+    stamp == @stamps[skipping(holder, kept)]
+      and is_same_card(rest, kept, @show, skipping(holder, kept))
+  } by {
+    prove every index, change in rest.changes {
+      card.moves(change, kept) == card.moves(@show.changes[index], skipping(holder, kept))
+    } by {
+      card.keeps_its_moves(change, @show.changes[index], holder, kept)
+    }
+  }
+
+  Edition { ..self, show: rest, stamps }
 }
 
 fn has_repeats(values: [Int]) -> Bool {

@@ -16,6 +16,10 @@ pub fn numbers(show: Show, latest: Edition?) -> List<Int> {
     }
   }
 
+  claim if latest is some(edition) {
+    every number in result { not edition.has_retired(number) }
+  }
+
   edition = latest else return List.filled_by(show.cast.size, dancer => dancer + 1)
   var given = List<Int>(), highest = edition.highest
   for dancer, place in show.cast {

@@ -20,6 +20,10 @@ pub fn Picture.paint(edit self, cell: Cell, costume: Costume?) {
 }
 
 pub fn Picture.erased(take self, cell: Cell) -> Picture {
+  claim every other: Cell {
+    result.at(other) == if other == cell { none } else { (old self).at(other) }
+  }
+
   @paint(cell, none)
   self
 }

@@ -85,6 +85,10 @@ pub fn Plan.checked(from: Picture, to: Picture, steps: Steps, routes: [Route]) -
 // were read from a file.
 pub fn Plan.without(self, dancer: Size) -> Plan {
   require dancer < @routes.size
+  claim result.from == @from.erased(@routes[dancer].start().cell)
+  claim result.to == @to.erased(@routes[dancer].end().cell)
+  claim result.steps <= @steps and result.routes.size == @routes.size - 1
+  claim every i, route in result.routes { is_cut_from(route, @routes[skipping(dancer, i)]) }
 
   var others = copy @routes
   gone = others.remove(dancer)
@@ -92,6 +96,19 @@ pub fn Plan.without(self, dancer: Size) -> Plan {
   (from, to) = (@from.erased(gone.start().cell), @to.erased(gone.end().cell))
   Plan.checked(from, to, steps, others.map(route => route.lasting(steps)))
     else panic("the others were safe with them")
+}
+
+// The index that a dancer had before another was taken out.
+pub spec fn skipping(gone: Size, dancer: Int) -> Int {
+  if dancer < gone { dancer } else { dancer + 1 }
+}
+
+// It's the same walk, with fewer steps of standing in place at its end.
+pub spec fn is_cut_from(route: Route, whole: Route) -> Bool {
+  route.start() == whole.start()
+    and route.end() == whole.end()
+    and route.cells.size <= whole.cells.size
+    and every step, cell in whole.cells { cell == route.cells[min(step, route.cells.size - 1)] }
 }
 
 proof fn keeps_the_counts(from: Picture, to: Picture, steps: Steps, routes: [Route]) {

@@ -69,7 +69,7 @@ spec fn is_true_mark(mark: Mark, show: Show, dancer: Size, number: Int, edition:
   }
 }
 
-spec fn is_same_card(show: Show, dancer: Size, held: Show, holder: Size) -> Bool {
+pub spec fn is_same_card(show: Show, dancer: Size, held: Show, holder: Size) -> Bool {
   dancer < show.cast.size
     and holder < held.cast.size
     and show.cast[dancer] == held.cast[holder]
@@ -192,6 +192,11 @@ pub fn next_edition(parade: Parade, show: Show) -> Edition {
   claim result.formation_ids == parade.formations[1..].map(formation => formation.id)
   claim result.stamps.map(stamp => stamp.number) == numbering.numbers(show, parade.edition)
   claim if parade.edition is some(earlier) { result.highest >= earlier.highest }
+  claim if parade.edition is some(earlier) {
+    every retired: Int {
+      not earlier.has_retired(retired) or result.has_retired(retired)
+    }
+  }
 
   number = (parade.edition?.number else 0) + 1
   numbers = numbering.numbers(show, parade.edition)

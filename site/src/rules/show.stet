@@ -2,7 +2,7 @@
 // which is the same in `cast` and in the routes of every change.
 import ./change { Beats, Change, arrives, max_beats }
 import ./picture { Picture, Place, is_roster }
-import ./plan { Plan, Route, is_safe_reordered }
+import ./plan { Plan, Route, is_cut_from, is_safe_reordered, skipping }
 import ./rhythm { Rhythm }
 
 pub type Show {
@@ -95,11 +95,34 @@ pub fn Show.place(self, dancer: Size, index: Size) -> Place {
 // The dancers after this one each have an index that's one lower.
 pub fn Show.without(self, dancer: Size) -> Show {
   require dancer < @cast.size
+  claim result.opening == @opening.erased(@cast[dancer].cell)
+  claim result.cast == @cast.without(dancer) and result.changes.size == @changes.size
+  claim every index, change in result.changes { is_without(change, @changes[index], dancer) }
 
   var cast = copy @cast
   gone = cast.remove(dancer)
-  changes = @changes.map(change => Change { ..change, plan: change.plan.without(dancer) })
+  var changes = List<Change>()
+  for index, change in @changes {
+    invariant changes.size == index
+    invariant every k, made in changes { is_without(made, @changes[k], dancer) }
+
+    changes.push(Change { ..change, plan: change.plan.without(dancer) })
+  }
+
   Show { opening: @opening.erased(gone.cell), cast, changes }
+}
+
+pub spec fn is_without(change: Change, whole: Change, gone: Size) -> Bool {
+  gone < whole.plan.routes.size
+    and change.rhythm == whole.rhythm
+    and change.allowed == whole.allowed
+    and change.needed() <= whole.needed()
+    and change.plan.from == whole.plan.from.erased(whole.plan.routes[gone].start().cell)
+    and change.plan.to == whole.plan.to.erased(whole.plan.routes[gone].end().cell)
+    and change.plan.routes.size == whole.plan.routes.size - 1
+    and every dancer, route in change.plan.routes {
+      is_cut_from(route, whole.plan.routes[skipping(gone, dancer)])
+    }
 }
 
 // How many beats pass before the change that has this index, or before the end.
