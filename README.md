@@ -51,7 +51,7 @@ When a dancer drops out:
 - Just that dancer is erased from every formation, at the places on their card, and nobody else is moved in any of them.
 - A handed-out number that has dropped out is never given to anyone else, unless that's undone or the director plans afresh.
 - If there's an edition, the show as it then stands becomes the latest one, with the same edition number and marks. So there's nothing to reprint, withdraw or hand out.
-- **The exception is when someone else's card is a draft.** Recording the show would take that card off the list while its dancer still holds the old one, or none. So then the edition only loses the card of the dancer who left. The others are planned around it as after any edit, and what's still to be reprinted or withdrawn stays listed until *Hand out*.
+- **The exception is when someone else's card is a draft.** Recording the show would take that card off the list while its dancer still holds the old one, or none. So then the edition only loses the card of the dancer who left. What has to be reprinted or withdrawn is listed until *Hand out*. The routes that don't stand are planned again, as after any edit, so other dancers may be the ones to make way, and the list may change.
 - With no edition it only erases, and the others are numbered and planned as after any edit.
 - *Drop out* doesn't ask, isn't printed, and one Undo takes it all back. It's disabled until every change is accepted, and for the only dancer left.
 
@@ -112,6 +112,12 @@ For every edition:
 - **What to reprint.** Every dancer is listed once, by number. Once every change is accepted, a card is a draft, and is listed for reprinting, just if the edition has no card with its number, start and moves. Until then all are drafts. A card of the edition is withdrawn just if nobody has its number. (`roll.stet`)
 - **Held cards.** Whoever dances a card that isn't a draft is where the show has them, on every count of every change. (`roll.stet`)
 
+For every dropout:
+
+- **Who goes.** Each formation loses the one cell that's on the dancer's card, which holds their costume. Every other cell, name and beat stays, and no edition is made or forgotten. (`dropout.stet`)
+- **Their number,** if it was ever handed out, is retired. Nobody is given a retired number, whatever is painted, and it stays retired through any hand-out or dropout. (`dropout.stet`, `numbering.stet`, `roll.stet`)
+- **No reprint is hidden.** The edition keeps its number, and each card in it was there before, with the same number, mark, start and moves. That it keeps all the others' cards is only tested. (`dropout.stet`, `edition.stet`)
+
 It's also proved that *Move* keeps the counts (`stroke.stet`), and the compiler checks that the planner reads no clock and uses no unseeded random numbers.
 
 And it's proved that the page opens another parade over this one only after the director has said yes to a question, or it has found no work of theirs to lose (`app.stet`, in site/src). *Plan afresh* too takes effect only after a yes. What the questions say, and what counts as their work, are only tested.
@@ -121,6 +127,7 @@ The proofs stop at these values, and none says what a view draws from them. Apar
 ## What's checked as it runs
 
 - That the planner's routes are safe, and that they're at most 60 steps long, or within the change's beats if they go round standing routes. If they weren't, the page would report an error, and the change would be neither accepted nor played.
+- That the others' routes are still safe once a dancer has dropped out of an edition.
 - That a saved parade or a file is within the limits above, and that its edition is sound. One that isn't is refused.
 
 ## What's only tested
@@ -129,6 +136,7 @@ The proofs stop at these values, and none says what a view draws from them. Apar
 - That a change asks for the fewest beats, and keeps the walks short. The matching's longest walk is compared with a plain model's for up to 273 dancers, and its other walks with every possible matching for up to six in each costume. A hundred scattered crowds in one costume are planned in just that many steps.
 - That standing routes are kept once a formation has been touched. One dancer's way round them is compared with a plain model's, among up to 100 dancers. A hundred touch-ups of the sample each disturb at most 3 dancers in a change, and 24 in solid crowds of 104 at most 10.
 - That an edition reads back from its file, and which edition a card's mark names. A small crowded parade is edited and handed out at random, and the list is compared with the cards that its dancers would hold.
+- That a dropout leaves nothing to reprint or withdraw, unless someone else's card is a draft. Dancers drop out of that small parade between its random edits, and its list is compared in the same way.
 - That the page keeps planning until every change has an answer.
 - That a reprinted card matches when there's no edition. A crowded parade's 24 cards are compared after a reload, in a fresh browser from the downloaded file, and after many edits have been undone. They're also compared with a recording in site/src/views/handed_out, and the routes of eight more changes are pinned in site/src/planner/search.tests. A change to the planner that alters only other routes would pass.
 - Painting, the ready-made shapes, undo, saving and files.

@@ -72,7 +72,6 @@ pub proof fn keeps_its_moves(change: Change, whole: Change, gone: Size, dancer: 
   spec before = skipping(gone, dancer)
   claim moves(change, dancer) == moves(whole, before)
 
-  prove change.counts() == whole.counts()
   prove every count in 0..change.counts() {
     move_on(change, dancer, count) == move_on(whole, before, count)
   } by {
