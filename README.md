@@ -84,14 +84,14 @@ The brief and the tickets left these open, so they're decisions:
 
 ## What's proved
 
-The planner isn't proved. Its routes are checked on every call, and it's proved that the check passes just the safe ones, and that there's no other way to make a plan. The files below are in site/src/rules.
+The planner isn't proved. Its routes are checked on every call, and it's proved that the check passes just the safe ones, and that there's no other way to make a plan. Below, a change's plan is the one that the planner found. It may miss a shorter one, or give up where there is one. The files are in site/src/rules.
 
 For every plan, at every pace and march:
 
 - It starts with exactly the dancers of one formation and ends with exactly those of the next, each in one costume. So no plan joins formations whose counts differ. (`plan.stet`)
 - On the avenue itself, with the march included, two dancers are never in one cell, never trade cells, and never meet halfway through a step. Nobody covers more cells in a beat than the pace. (`change.stet`)
 - The section advances in every change, and everyone is in their place from the beat that it says it needs. An accepted change ends within its beats. (`change.stet`)
-- It needs at least the beats that any one of its dancers would, walking straight to their place. (`change.stet`)
+- It never asks for too few beats for a dancer to walk straight to their place. (`change.stet`)
 - The beats that a change asks for are the fewest that hold its plan, and never more than 128. It's accepted just when it has that many. (`rhythm.stet`, `change.stet`, `rehearsal.stet`)
 
 For every parade, however far the planner has got:
@@ -99,30 +99,32 @@ For every parade, however far the planner has got:
 - **The verdicts.** A change is called mismatched just when some costume's counts differ, and its report has each such costume once, with the counts before and after. It says "no route found" only if the planner gave up, and "planning" only until it has answered. (`rehearsal.stet`, `headcount.stet`)
 - **The cast** is exactly the dancers of the first formation, each once. With no edition they're numbered by costume and then from the front left. They keep their costumes, and each begins a change at the spot on the avenue where they ended the last. (`show.stet`)
 - **The show.** Each change joins its own two formations, with the later one's beats and the parade's rhythm. The show stops early only at a change that has no plan, and putting it together never panics. (`answers.stet`, `rehearsal.stet`)
-- **They agree.** A change is played just if it and all before it fit or need more time, and it's chosen for printing just if they all fit. It's played in the beats that it has, or if it's late, in those that it asks for. (`rehearsal.stet`)
+- **What's played and printed.** A change is played just if it and all before it have plans, and it's on the cards just if they all fit. It's played in the beats that it has, or if it's late, in those that it asks for. (`rehearsal.stet`)
 - **The cards.** A dancer has one move for each count, and wherever they stop reading, those moves have taken them to where the plan has them. "Samba in place" comes only once they have no steps left. (`card.stet`)
-- **The stage.** At any time, the frame is of the right change and count, and has everyone where their card's moves put them, all equally far through the next one. Any two are at least a cell apart, adding the gaps along and across the avenue. Both hold to a millionth of a cell. Round a corner that's 0.7 of a cell in a straight line, so skirts can brush. (`frame.stet`, `glide.stet`)
+- **The stage.** At any time, the frame is of the right change and count, and has everyone where their card's moves put them, all equally far through their next move. Any two are at least a cell apart, adding the gaps along and across the avenue. Both hold to a millionth of a cell. Round a corner that's 0.7 of a cell in a straight line, so skirts can brush. (`frame.stet`, `glide.stet`)
 
 For every edition:
 
 - **It's sound,** whether it was just handed out or read from a file. Its changes are safe and accepted, and no two of its cards have one number. (`edition.stet`)
 - **Handing out** records the show that's on the stage, with its numbers. Each change then has the very same routes, whatever the planner says, for as long as its two formations are untouched and it fits. (`roll.stet`, `rehearsal.stet`)
-- **It costs no beats.** Once the planner has answered, a change that's accepted with no edition is accepted, and a late one asks for no more than it would with none. The beats that it asks for get it accepted. (`rehearsal.stet`)
-- **Numbers.** No two dancers have one number. Whoever starts in the same cell and costume keeps theirs, and anyone else has one from their own costume, or one above the edition's highest, which never goes down. Which of those they get is only tested. (`numbering.stet`, `roll.stet`)
+- **Having one costs no beats.** Once the planner has answered, a change that would be accepted with no edition is still accepted. A late one asks for no more beats than it would with none, and those beats get it accepted. (`rehearsal.stet`)
+- **Numbers.** No two dancers have one number. Whoever starts in the same cell and costume keeps theirs. Anyone else gets a leftover number of their own costume, or a number higher than all that were ever handed out. Which they get is only tested. (`numbering.stet`, `roll.stet`)
 - **What to reprint.** Every dancer is listed once, by number. Once every change is accepted, a card is a draft, and is listed for reprinting, just if the edition has no card with its number, start and moves. Until then all are drafts. A card of the edition is withdrawn just if nobody has its number. (`roll.stet`)
 - **Held cards.** Whoever dances a card that isn't a draft is where the show has them, on every count of every change. (`roll.stet`)
 
 For every dropout:
 
-- **Who goes.** Each formation loses the one cell that's on the dancer's card, which holds their costume. Every other cell, name and beat stays, and no edition is made or forgotten. (`dropout.stet`)
-- **Their number,** if it was ever handed out, is retired. Nobody is given a retired number, whatever is painted, and it stays retired through any hand-out or dropout. (`dropout.stet`, `numbering.stet`, `roll.stet`)
+- **Who goes.** Each formation loses the one cell that's on the dancer's card, which holds their costume. Every other cell keeps its costume, the names and beats stay, and no edition is made or forgotten. (`dropout.stet`)
+- **Their number,** if it was ever handed out, is retired. Nobody is given a retired number, whatever is painted. It stays retired through any hand-out or dropout, though not through Undo or *Plan afresh*. (`dropout.stet`, `numbering.stet`, `roll.stet`)
 - **No reprint is hidden.** The edition keeps its number, and each card in it was there before, with the same number, mark, start and moves. That it keeps all the others' cards is only tested. (`dropout.stet`, `edition.stet`)
+
+It isn't proved that after a dropout the other dancers keep their own places and steps, or that the changes still fit. With no edition, or while someone else's card is a draft, they sometimes don't: see REVIEWS.md.
 
 It's also proved that *Move* keeps the counts (`stroke.stet`), and the compiler checks that the planner reads no clock and uses no unseeded random numbers.
 
 And it's proved that the page opens another parade over this one only after the director has said yes to a question, or it has found no work of theirs to lose (`app.stet`, in site/src). *Plan afresh* too takes effect only after a yes. What the questions say, and what counts as their work, are only tested.
 
-The proofs stop at these values, and none says what a view draws from them. Apart from judging a change and putting the show together, they're about calls that return, and don't rule out a panic. The claims that the page files each plan under its own formations, and asks before replacing a parade or planning afresh, also assume that Stet's vars and tasks behave as its model says.
+The proofs are about what the page works out. They rule out a panic only in judging a change and putting the show together. What the page draws and prints is only tested, and so is that each *Drop out* button takes the dancer on its own card. The claims that the page keeps each plan under its own formations, and asks before replacing a parade or planning afresh, also assume that Stet's vars and tasks behave as its model says.
 
 ## What's checked as it runs
 
