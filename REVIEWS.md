@@ -45,3 +45,46 @@ Both need an edition, and a draft among the other cards. The pace is a step a be
 5. **Should Undo stop at 200 edits?** README.md, and the notice after a parade is replaced, say that it lasts until the page is left. I opened a file and made 206 edits, and the parade before it couldn't be brought back.
 6. **Should a dropout clear someone else's withdrawal?** In the ticket's trio, erase No. 3 by hand, and the page says "Withdrawn: No. 3." Drop out No. 1, and that's gone, whether or not the card was taken back. The ticket asks for this.
 7. **Should an unreadable save be offered as a download?** The page says that it couldn't be read, and opens the sample. Only the browser's own tools can reach the text.
+
+## 2027-01-09, a second review, at fa1eed5
+
+I drove the release build in Chromium, and looked where the first review didn't. The code hasn't changed since, so its two bugs stand.
+
+- **Paper.** I printed to PDF and looked at the first sheets: the sample, and cards of 11 changes, on A4, and changes of 128 beats at pace 3 with long names, on A4 and A5. On A4, sheets broke between changes, and each had its dancer's number and mark. The 77 longest cards that there can be took 46 s to print.
+- **Drums and playing.** Over 6 s, all 125 notes were set ahead of time, and within 8 ms of their quarter beat. I didn't listen to them. The slider and following a dancer work by the keys.
+- **Editing.** A half-typed field followed by a tile, Add, Delete, Undo, Play, a stroke or a drag. Reordering by mouse and by touch, Ctrl+Z after *Hand out* and *Drop out*, odd titles as file names, and double clicks.
+- **A stale tab.** One that was frozen, one brought back by the Back button, and one left with a field half typed. None wrote over the other tab's edits.
+- **Planning.** On the page, ready-made shapes of 120 to 220 dancers, before and after a hand-out, took at most 4 s. Through the rules' code, 2,500 short moves in the handed-out sample cost at most 10 cards each, apart from two that made a change late. I also tried a range of beats after one move, in 8,000 handed-out parades and 300 times in the sample.
+
+### Bugs
+
+Both are small. The pace is a step a beat, with a march every 4 beats.
+
+**1. One more beat makes an accepted change late.**
+
+- *Input.* Paint these in lanes A to F and ranks 21 to 14, where Y is gold, G green, B blue and W white. Give the change 8 beats, and hand out. In Formation 2, move C20 to F20. Set the beats to 6, and it says "Accepted. Everyone is in place after 6 of 6 beats." Press *One beat more*.
+
+      Formation 1    Formation 2
+      WWYBGYG.       .GG...WY
+      ..W..B.G       .B.YY..B
+      YB.G.G.Y       WBW.WWGB
+      .W..YWBG       BBY....W
+      .B.B.GW.       GYW...BY
+      WBYGY.YB       YGGGYBG.
+
+- *Right answer.* Accepted. The plan that was on the stage a moment before fits in 7 beats, and README.md says that a change is accepted if it has a plan that fits. It warns that fewer beats than a change asks for may do, but not that more can undo an acceptance.
+- *What it did.* "Needs more time. The shortest plan found takes 8 beats, and it has 7." Cards says "No cards yet", and a reload doesn't help.
+- *How often.* In 2 of 2,000 crowded parades of 24 to 47 dancers, and I repeated both on the page. Never in 6,000 smaller ones, or in the sample.
+
+**2. A double click on the answer to "Replace this parade?" paints on the formation behind it.**
+
+- *Input.* In a window of 1400 by 900, rename the sample's section, and stay on Butterfly with the gold brush. Choose *File*, *New blank parade*, and double-click *Cancel*.
+- *Right answer.* The parade is as it was. The director cancelled in order to keep it, and never pressed on the grid.
+- *What it did.* The blue dancer at J5 turned gold, and that was saved. The only warning is that the first change says "counts differ". Undo takes it back until the page is reloaded. At 1920 by 1080 it erased the dancer at I7, and at 1366 by 768 it added one at K4.
+- *Another.* Edit the sample, choose *Open the sample*, and double-click *Replace*. It opens with 78 dancers. Undo, which the notice says "brings back the last one", then takes away only the stray dancer.
+
+### For the owner to decide
+
+1. **Should a copy of a formation keep its routes?** Hand out the sample, select Heart, add a formation, and delete Heart in place of its copy. The page says "No cards to reprint.", and *Hand out* is disabled, so nothing shows that two changes have lost their standing routes, and they can't be recorded again. Moving C14 to B14 in the copy then costs 62 cards, where in Heart it costs 1. README.md says that an added formation is never taken for a deleted one.
+2. **Should a double click on *Delete formation* count as one press,** as it does on *Drop out*? On Heart in the sample it deletes Wave too, with no notice, and the remaining changes still fit. Two Undos bring both back.
+3. **Does paper smaller than A4 matter?** On A5, a change of 128 beats at pace 3 is taller than a sheet. It's cut through a row of beats, and the rest is on a sheet with no dancer's number or mark.
