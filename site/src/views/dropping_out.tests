@@ -7,8 +7,8 @@ import ../rules/parade { Parade }
 import ../rules/picture { Picture }
 import ../rules/sample
 import ./editions {
-  cards, count_on_the_avenue, everything_on_cards, hand_out, open_trio, set_beats, undo, upkeep,
-  use_tool,
+  cards, count_on_the_avenue, everything_on_cards, hand_out, open_handed_out_sample, open_trio,
+  set_beats, undo, upkeep, use_tool,
 }
 import ./file_menu { open_text, pick }
 import ./reprinting { card_lines }
@@ -24,6 +24,15 @@ fn drop_out(tab: BrowserTab, number: Int) {
 fn saved_pictures(tab: BrowserTab) -> List<Picture> {
   saved = tab.stored(:unsent, "parade") else panic("nothing was saved")
   json.decode<Parade>(saved).formations.map(formation => formation.picture)
+}
+
+fn open_its_file_elsewhere(tab: BrowserTab) -> BrowserTab {
+  pick(tab, "Download this parade")
+  [file] = tab.downloads() else panic("there should be one download")
+  other = open_tab("/", browser: "print shop")
+  open_text(other, file.body)
+  other.click("Cards")
+  other
 }
 
 test "a dropout empties the dancer's cells, needs no hand-out, and one Undo takes it back" {
@@ -53,9 +62,7 @@ test "a newcomer doesn't get the number of a dancer who dropped out, even after 
 
 test "a dropout from the sample leaves the other 76 cards as they were, in its file too" {
   set_time_limit(180s)
-  tab = open_tab("/")
-  wait(1s)
-  hand_out(tab)
+  tab = open_handed_out_sample()
   (lines, marked) = (card_lines(tab), cards(tab))
   drop_out(tab, 4)
 
@@ -64,12 +71,7 @@ test "a dropout from the sample leaves the other 76 cards as they were, in its f
     expected[index].paint(placed(label).places()[0].cell, none)
   }
 
-  pick(tab, "Download this parade")
-  [file] = tab.downloads() else panic("there should be one download")
-  other = open_tab("/", browser: "print shop")
-  open_text(other, file.body)
-  other.click("Cards")
-  for one in [tab, other] {
+  for one in [tab, open_its_file_elsewhere(tab)] {
     expect saved_pictures(one) == expected and upkeep(one) == "No cards to reprint."
     expect card_lines(one) == lines[..3] + lines[4..] and cards(one) == marked[..3] + marked[4..]
   }
@@ -135,6 +137,76 @@ test "a dropout doesn't hide someone else's card that has still to be reprinted"
   expect upkeep(tab) == "1 card to reprint: No. 3."
   hand_out(tab)
   expect cards(tab) == ["No. 2 C5 Edition 1", "No. 3 E5 Edition 2"]
+}
+
+fn places_of(tab: BrowserTab, number: Int) -> Text {
+  tab.type("Dancer number", "{number}")
+  legs = tab.texts(css("article h3")).map(heading => Text(heading.cut_last(' ').1 else ""))
+  places = tab.texts(css(".start b")) + legs
+  tab.type("Dancer number", "")
+  places.join(" ")
+}
+
+test "a dropout leaves the sample's drafts as they were, after a reload and in its file too" {
+  set_time_limit(240s)
+  tab = open_handed_out_sample()
+  use_tool(tab, "Move", "Heart", "C14 B6")
+  expect upkeep(tab) == "2 cards to reprint: No. 55, No. 71."
+  (lines, marked) = (card_lines(tab), cards(tab))
+  drop_out(tab, 73)
+  expect upkeep(tab) == "2 cards to reprint: No. 55, No. 71."
+  for (number, place) in [(55, " B15"), (63, " B14"), (71, " B8")] {
+    expect places_of(tab, number).ends_with(place)
+  }
+
+  tab.type("Section name", "Ala 7")
+  tab.reload()
+  tab.click("Cards")
+  for one in [tab, open_its_file_elsewhere(tab)] {
+    expect upkeep(one) == "2 cards to reprint: No. 55, No. 71."
+    expect card_lines(one) == lines[..72] + lines[73..]
+      and cards(one) == marked[..72] + marked[73..]
+  }
+
+  use_tool(tab, "Move", "Heart", "B6 C14")
+  expect upkeep(tab) == "No cards to reprint."
+}
+
+test "a dropout spoils no card that was good, and handing out then changes nobody's steps" {
+  set_time_limit(240s)
+  tab = open_handed_out_sample()
+  use_tool(tab, "Move", "Butterfly", "H11 E6")
+  expect upkeep(tab) == "3 cards to reprint: No. 4, No. 22, No. 23."
+  lines = card_lines(tab)
+  drop_out(tab, 2)
+  expect upkeep(tab) == "3 cards to reprint: No. 4, No. 22, No. 23."
+  expect cards(tab).has("No. 24 I11 Edition 1") and places_of(tab, 24) == "I11 H10 J6 I11 B11"
+
+  hand_out(tab)
+  expect upkeep(tab) == "No cards to reprint." and card_lines(tab) == lines[..1] + lines[2..]
+  tab.type("Cards to print", "New in edition 2")
+  expect tab.texts(css("article h2")).map(title => title.words().list()[1]) == ["4", "22", "23"]
+}
+
+test "a dropout makes no change late, though it has no beat to spare" {
+  var parade = parade_of(["", "", ""])
+  parade.formations[0].picture =
+    placed("A21 B21 C20 D17", green: "A19 C19 C18", blue: "B20 C21 C17")
+  parade.formations[1].picture =
+    placed("A19 A17 B20 C20", green: "A21 A20 D20", blue: "B21 C19 D21")
+  parade.formations[2].picture =
+    placed("B20 B17 C18 D17", green: "B19 C20 D21", blue: "A18 C21 D20")
+  parade.formations[1].beats = 6
+  tab = open_whole(parade)
+  hand_out(tab)
+  use_tool(tab, "Move", "Formation 1", "B20 B18")
+  expect upkeep(tab) == "5 cards to reprint: No. 2, No. 3, No. 4, No. 7, No. 9."
+  lines = card_lines(tab)
+  drop_out(tab, 2)
+  expect upkeep(tab) == "4 cards to reprint: No. 3, No. 4, No. 7, No. 9."
+  expect card_lines(tab) == lines[..1] + lines[2..]
+  tab.click("Avenue")
+  expect tab.texts(css(".change small")) == ["✓ fits", "✓ fits"]
 }
 
 // After an Undo the plans are known, so the same button is at once the next No. 1's.

@@ -30,6 +30,13 @@ pub fn open_trio() -> BrowserTab {
   open_handed_out([placed("A5 C5 E5"), placed("A3 C3 E3"), placed("A1 C1 E1")], 8)
 }
 
+pub fn open_handed_out_sample() -> BrowserTab {
+  tab = open_tab("/")
+  wait(1s)
+  hand_out(tab)
+  tab
+}
+
 // Drags a tool through cells such as "E3 F3", and goes back to the cards.
 pub fn use_tool(tab: BrowserTab, tool: Str, formation: Str, cells: Str) {
   tab.click("Avenue")
