@@ -4,6 +4,7 @@ import ./edition { Edition, Stamp }
 import ./grid { Cell }
 import ./numbering
 import ./parade { Formation, Parade }
+import ./plan { is_cut_from }
 import ./rehearsal
 import ./roll
 import ./show { Show }
@@ -101,4 +102,23 @@ pub proof fn erases_one_costume(parade: Parade, answers: Answers, dancer: Size, 
 
   claim parade.formations[index].picture.at(show.place(dancer, index).cell)
     == show.cast[dancer].costume
+}
+
+// With an edition, every change still fits, and everyone else walks just as they did, whatever the
+// planner says later. So that outlasts a reload too.
+pub proof fn changes_nobody_else(parade: Parade, answers: Answers, dancer: Size, later: Answers) {
+  spec before = rehearsal.playable_show(parade, answers)
+
+  require is_allowed(parade, before) and dancer < before.cast.size and parade.edition is not none
+
+  spec smaller = without(parade, before, dancer)
+  spec after = rehearsal.playable_show(smaller, later)
+  claim roll.is_whole(smaller, after)
+  claim every index, change in after.changes {
+    every route in change.plan.routes {
+      any other, whole in before.changes[index].plan.routes {
+        other != dancer and is_cut_from(route, whole)
+      }
+    }
+  }
 }

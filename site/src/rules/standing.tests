@@ -197,7 +197,10 @@ test "whoever drops out between edits, the list stays true and their number is n
       held.retain((other, _) => other != number)
       wanted.retain((other, _) => other != number)
 
-      // If the others all hold their cards, they keep them, and there's nothing to withdraw.
+      // The others keep their cards, though a newcomer may take the number of one who has left.
+      expect papers(parade).values() == wanted.values()
+
+      // If they all hold those cards, there's nothing to withdraw.
       if wanted.all((other, paper) => held.get(other) == paper) {
         expect papers(parade) == wanted
         held = wanted
@@ -210,5 +213,42 @@ test "whoever drops out between edits, the list stays true and their number is n
     due = roll.upkeep(parade, show_for(parade)) else continue
     expect due.reprints == wanted.keys().filter(number => held.get(number) != wanted.get(number))
     expect due.withdrawn == held.keys().filter(number => not wanted.has(number))
+  }
+}
+
+// Sixteen dancers in the corner, in three formations, with no beat to spare.
+fn crowded(edit dice: random.Rng) -> Parade {
+  var parade = parade_of(List.filled(3, Str("YGBYG/BYGBY/GBYGB/Y")))
+  for index in 0..3 {
+    for _ in 0..30 {
+      parade.formations[index].picture.exchange(any_cell(edit dice), any_cell(edit dice))
+    }
+
+    parade.formations[index].beats = 1
+  }
+
+  with_enough_beats(parade)
+}
+
+fn with_enough_beats(take parade: Parade) -> Parade {
+  for index, verdict in verdicts(parade) {
+    if verdict is :late(needed) { parade.formations[index + 1].beats = needed }
+  }
+
+  parade
+}
+
+test "in a crowd that has drafts, one dropout after another alters nobody else's card" (seed: u16) {
+  set_time_limit(240s)
+  var dice = random.new(seed), parade = handed_out(crowded(edit dice))
+  for _ in 0..=dice.below(3) { apply(edit parade, :move, edit dice) }
+  parade = with_enough_beats(parade)
+  var wanted = papers(parade), listed = reprints(parade) else panic("a change isn't accepted")
+  while wanted.size > 10 {
+    number = wanted.keys()[dice.below(wanted.size)]
+    parade = dropped(parade, number)
+    wanted.retain((other, _) => other != number)
+    listed.retain(other => other != number)
+    expect papers(parade) == wanted and reprints(parade) == listed
   }
 }
