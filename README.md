@@ -50,9 +50,10 @@ When a dancer drops out:
 
 - Just that dancer is erased from every formation, at the places on their card, and nobody else is moved in any of them.
 - A handed-out number that has dropped out is never given to anyone else, unless that's undone or the director plans afresh.
-- If there's an edition, the show as it then stands becomes the latest one, with the same edition number and marks. So there's nothing to reprint, withdraw or hand out.
-- **The exception is when someone else's card is a draft.** Recording the show would take that card off the list while its dancer still holds the old one, or none. So then the edition only loses the card of the dancer who left. What has to be reprinted or withdrawn is listed until *Hand out*. The routes that don't stand are planned again, as after any edit, so other dancers may be the ones to make way, and the list may change.
-- With no edition it only erases, and the others are numbered and planned as after any edit.
+- If there's an edition, everyone else keeps the places and steps that they had just before. So every change still fits, and no card joins the list. That's saved, and goes in the file. It holds for each change while its position, its two formations, its beats and the rhythm are as the dropout left them, and comes before the rules for standing routes.
+- If nobody else's card is a draft, the show as it then stands becomes the latest edition, with the same edition number and marks. So there's nothing to reprint or hand out, and the withdrawn list is cleared too.
+- If someone else's card is a draft, the edition only loses the card of the dancer who left, and the show is saved beside it. What has to be reprinted or withdrawn is listed until *Hand out*, and moving a dancer back still brings back their old card.
+- With no edition it only erases. The others are numbered and planned afresh, which may make a change late.
 - *Drop out* doesn't ask, isn't printed, and one Undo takes it all back. It's disabled until every change is accepted, and for the only dancer left.
 
 The brief and the tickets left these open, so they're decisions:

@@ -27,6 +27,7 @@ pub fn without(parade: Parade, show: Show, dancer: Size) -> Parade {
   claim (result.edition is none) == (parade.edition is none)
   claim if parade.edition is some(latest) and result.edition is some(after) {
     is_left_by(after, latest, numbering.numbers(show, parade.edition)[dancer])
+      and records(after, show.without(dancer), parade)
   }
 
   formations = List.filled_by(parade.formations.size, index => Formation {
@@ -57,15 +58,23 @@ spec fn is_left_by(after: Edition, before: Edition, gone: Int) -> Bool {
     and after.has_only_cards_of(before)
 }
 
+spec fn records(edition: Edition, show: Show, parade: Parade) -> Bool {
+  if edition.draft is some(draft) { return draft == show }
+  edition.show == show
+    and edition.formation_ids == parade.formations[1..].map(formation => formation.id)
+}
+
 // The show becomes the edition, unless that would pass off a draft as a card that someone holds.
+// Then it's kept beside the cards, since planning it again might give the others different steps.
 fn edition_without(parade: Parade, show: Show, dancer: Size, latest: Edition) -> Edition {
   require is_allowed(parade, show) and dancer < show.cast.size
   claim is_left_by(result, latest, numbering.numbers(show, parade.edition)[dancer])
+  claim records(result, show.without(dancer), parade)
 
   var numbers = numbering.numbers(show, parade.edition)
   number = numbers.remove(dancer)
   rest = show.without(dancer)
-  stamps = held_stamps(rest, numbers, latest) else return latest.without(number)
+  stamps = held_stamps(rest, numbers, latest) else return latest.without(number).with_draft(rest)
   formation_ids = parade.formations[1..].map(formation => formation.id)
   Edition.checked(latest.number, latest.highest, rest, formation_ids, stamps)
     else panic("that isn't an edition")

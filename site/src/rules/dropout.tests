@@ -55,6 +55,18 @@ test "someone else's draft stays listed, and moving them back brings back their 
     == ["2 Edition 1", "3 Edition 1", "4 Draft"]
 }
 
+// Gold goes round green, until there are so few beats that green has to make way.
+test "putting the beats back after a dropout brings back the cards that people hold" {
+  var parade = redrawn(handed_out(parade_of(["YG///B", "YG///B"])), ["YG///B", ".GY///B"])
+  parade.formations[1].beats = 8
+  parade = handed_out(parade)
+  parade.formations[1].beats = 4
+  parade = dropped(parade, 3)
+  expect show_for(parade).changes[0].plan.routes[1].arrival() > 0
+  parade.formations[1].beats = 8
+  expect upkeep(parade) == nothing_due
+}
+
 test "while someone else has a draft, a withdrawn card stays listed too" {
   parade = dropped(redrawn(trio(), ["Y//Y", ".Y//..Y"]), 1)
   expect upkeep(parade) == Upkeep { reprints: [2], withdrawn: [3] }

@@ -18,8 +18,15 @@ pub type Edition {
   pub readonly formation_ids: List<Int>,
   // One for each dancer of the show. There are none if everyone who had a card has dropped out.
   pub readonly stamps: List<Stamp>,
+  // The show as the latest dropout left it, if some of its cards had yet to be handed out.
+  pub readonly draft: Show? = none,
 }
   claim is_sound(@number, @highest, @show, @formation_ids, @stamps)
+  claim if @draft is some(draft) { has_whole_cards(draft) }
+
+pub fn has_whole_cards(show: Show) -> Bool {
+  1 <= show.changes.size < max_formations and show.changes.all(change => change.is_accepted())
+}
 
 pub spec fn is_sound(
   number: Int,
@@ -28,8 +35,7 @@ pub spec fn is_sound(
   formation_ids: [Int],
   stamps: [Stamp],
 ) -> Bool {
-  1 <= show.changes.size < max_formations
-    and (every change in show.changes { change.is_accepted() })
+  has_whole_cards(show)
     and formation_ids.size == show.changes.size
     and formation_ids.all_distinct(id => id)
     and stamps.size == show.cast.size
@@ -53,10 +59,10 @@ pub fn Edition.checked(
       and edition.show == show
       and edition.formation_ids == formation_ids
       and edition.stamps == stamps
+      and edition.draft is none
   }
 
-  if show.changes.is_empty() or show.changes.size >= max_formations { return none }
-  if not show.changes.all(change => change.is_accepted()) { return none }
+  if not has_whole_cards(show) { return none }
   if formation_ids.size != show.changes.size or has_repeats(formation_ids) { return none }
   if stamps.size != show.cast.size { return none }
   if has_repeats(stamps.map(stamp => stamp.number)) { return none }
@@ -65,6 +71,12 @@ pub fn Edition.checked(
   }
 
   Edition { number, highest, show, formation_ids, stamps }
+}
+
+pub fn Edition.with_draft(take self, take draft: Show) -> Edition {
+  require has_whole_cards(draft)
+
+  Edition { ..self, draft }
 }
 
 // A retired number is on no card, and is too low to be given as a new one.

@@ -1,7 +1,7 @@
 // How an edition is saved. It's read back through the same checks that any plan has to pass.
 import json { Json }
 import ./change { Beats }
-import ./edition { Edition, Stamp }
+import ./edition { Edition, Stamp, has_whole_cards }
 import ./grid { Cell }
 import ./picture { Picture }
 import ./plan { Plan, Route }
@@ -17,6 +17,7 @@ pub data SavedEdition is Json {
   opening: Picture,
   changes: List<SavedChange>,
   cards: List<SavedCard>,
+  draft: SavedShow? = none,
 }
 
 pub data SavedChange is Json { formation_id: Int, picture: Picture, beats: Beats, rhythm: Rhythm }
@@ -24,6 +25,11 @@ pub data SavedChange is Json { formation_id: Int, picture: Picture, beats: Beats
 // `start` is a cell's label. There's a route for each change, with a letter for each of the
 // dancer's own steps until they arrive.
 pub data SavedCard is Json { number: Int, edition: Int, start: Text, routes: List<Text> }
+
+// A show whose cards have no numbers. Each dancer's routes are as on a card, in the cast's order.
+pub data SavedShow is Json { opening: Picture, legs: List<SavedLeg>, routes: List<List<Text>> }
+
+pub data SavedLeg is Json { picture: Picture, beats: Beats, rhythm: Rhythm }
 
 table Way | letter: u8 | dx: Int | dy: Int {
   forward | 'F'        | 1       | 0
@@ -34,22 +40,37 @@ table Way | letter: u8 | dx: Int | dy: Int {
 }
 
 pub fn write(edition: Edition) -> SavedEdition {
-  show = edition.show
+  show = write_show(edition.show)
   SavedEdition {
     number: edition.number,
     highest: edition.highest,
     opening: show.opening,
-    changes: List.filled_by(show.changes.size, index => SavedChange {
+    changes: List.filled_by(show.legs.size, index => SavedChange {
       formation_id: edition.formation_ids[index],
-      picture: show.changes[index].plan.to,
-      beats: show.changes[index].allowed,
-      rhythm: show.changes[index].rhythm,
+      picture: show.legs[index].picture,
+      beats: show.legs[index].beats,
+      rhythm: show.legs[index].rhythm,
     }),
-    cards: List.filled_by(show.cast.size, dancer => SavedCard {
+    cards: List.filled_by(show.routes.size, dancer => SavedCard {
       number: edition.stamps[dancer].number,
       edition: edition.stamps[dancer].edition,
-      start: show.cast[dancer].cell.label(),
-      routes: show.changes.map(change => letters(change.plan.routes[dancer])),
+      start: edition.show.cast[dancer].cell.label(),
+      routes: show.routes[dancer],
+    }),
+    draft: edition.draft.map(draft => write_show(draft)),
+  }
+}
+
+fn write_show(show: Show) -> SavedShow {
+  SavedShow {
+    opening: show.opening,
+    legs: show.changes.map(change => SavedLeg {
+      picture: change.plan.to,
+      beats: change.allowed,
+      rhythm: change.rhythm,
+    }),
+    routes: List.filled_by(show.cast.size, dancer => {
+      show.changes.map(change => letters(change.plan.routes[dancer]))
     }),
   }
 }
@@ -68,36 +89,49 @@ fn letters(route: Route) -> Text {
 
 // Returns none if it's damaged or unsafe.
 pub fn read(saved: SavedEdition) -> Edition? {
-  var show = Show(saved.opening), cards = List<SavedCard>()
-  if saved.cards.size != show.cast.size { return none }
-  for place in show.cast {
+  var cards = List<SavedCard>()
+  for place in Show(saved.opening).cast {
     start = place.cell.label()
     cards.push(try saved.cards.first_where(card => card.start == start))
   }
 
-  if cards.any(card => card.routes.size != saved.changes.size) { return none }
+  if cards.size != saved.cards.size { return none }
+  legs = saved.changes.map(change => SavedLeg {
+    picture: change.picture,
+    beats: change.beats,
+    rhythm: change.rhythm,
+  })
+
+  routes = cards.map(card => card.routes)
+  show = try read_show(SavedShow { opening: saved.opening, legs, routes })
+  formation_ids = saved.changes.map(change => change.formation_id)
+  stamps = cards.map(card => Stamp { number: card.number, edition: card.edition })
+  handed_out = try Edition.checked(saved.number, saved.highest, show, formation_ids, stamps)
+  draft = saved.draft else return handed_out
+  handed_out.with_draft(try read_show(draft))
+}
+
+fn read_show(saved: SavedShow) -> Show? {
+  var show = Show(saved.opening)
+  if saved.routes.size != show.cast.size { return none }
+  if saved.routes.any(texts => texts.size != saved.legs.size) { return none }
   var picture = copy saved.opening, places = copy show.cast
-  for index, change in saved.changes {
-    steps = try Steps.of(cards.map(card => card.routes[index].size).max() else 0)
-    if change.rhythm.beats_for(steps) > change.beats { return none }
+  for index, leg in saved.legs {
+    steps = try Steps.of(saved.routes.map(texts => texts[index].size).max() else 0)
+    if leg.rhythm.beats_for(steps) > leg.beats { return none }
     var routes = List<Route>()
     for dancer, place in places {
-      cells = try follow(place.cell, cards[dancer].routes[index])
+      cells = try follow(place.cell, saved.routes[dancer][index])
       routes.push(Route { costume: place.costume, cells }.lasting(steps))
     }
 
-    show.extend(
-      try Plan.checked(picture, change.picture, steps, routes),
-      change.rhythm,
-      change.beats,
-    )
-    picture = change.picture
+    show.extend(try Plan.checked(picture, leg.picture, steps, routes), leg.rhythm, leg.beats)
+    picture = leg.picture
     places = routes.map(route => route.end())
   }
 
-  formation_ids = saved.changes.map(change => change.formation_id)
-  stamps = cards.map(card => Stamp { number: card.number, edition: card.edition })
-  Edition.checked(saved.number, saved.highest, show, formation_ids, stamps)
+  if not has_whole_cards(show) { return none }
+  show
 }
 
 fn follow(start: Cell, text: Str) -> List<Cell>? {

@@ -80,3 +80,23 @@ test "a new formation isn't taken for one that was handed out and then deleted" 
   parade.add_after(1)
   expect parade.formations.map(formation => formation.id) == [1, 3, 4]
 }
+
+test "the show that a dropout left is read back, unless it's damaged or unsafe" {
+  legs = `[{"picture":["","..G",".Y"],"beats":8,"rhythm":{}}]`
+  draft = `{"opening":[".Y","G"],"legs":` + legs + `,"routes":[["WWRR"],["FF"]]}`
+  text = saved.replace(`"cards":`, `"draft":` + draft + `,"cards":`)
+  expect json.decode<Edition>(text).draft?.changes[0].plan.routes[0]
+    == route(:gold, [(1, 0), (1, 0), (1, 0), (1, 1), (1, 2)])
+
+  (right, wrong) = each(
+    (`["WWRR"]`, `["RR"]`),
+    (`["WWRR"]`, `["WWR"]`),
+    (`["WWRR"]`, `["WWWWWRR"]`),
+    (`["WWRR"]`, "[]"),
+    (`["WWRR"],`, ""),
+  )
+
+  expect json.try_decode<Edition>(text.replace(right, wrong)) is none
+  expect json.try_decode<Edition>(text.replace(draft, `{"opening":[],"legs":[],"routes":[]}`))
+    is none
+}

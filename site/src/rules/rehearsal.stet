@@ -82,19 +82,50 @@ fn untouched_at(parade: Parade, index: Size) -> read Plan? {
   require index + 1 < parade.formations.size
 
   some(plan) = handed_out_at(parade, index) else return none
-  if plan.from != parade.formations[index].picture { return none }
-  if plan.to != parade.formations[index + 1].picture { return none }
+  if not joins(plan, parade, index) { return none }
   plan
 }
 
-// Returns none if the change wasn't handed out, or can be danced just as it was.
+fn joins(plan: Plan, parade: Parade, index: Size) -> Bool {
+  require index + 1 < parade.formations.size
+
+  plan.from == parade.formations[index].picture and plan.to == parade.formations[index + 1].picture
+}
+
+// The change as the latest dropout left it, if neither of its pictures has been touched since.
+fn draft_at(parade: Parade, index: Size) -> read Change? {
+  require index + 1 < parade.formations.size
+
+  some(edition) = parade.edition else return none
+  some(draft) = edition.draft else return none
+  some(change) = draft.changes.get(index) else return none
+  if not joins(change.plan, parade, index) { return none }
+  change
+}
+
+// The plan of a change that can be danced just as a dropout left it, or else as it was handed out.
+fn settled_at(parade: Parade, index: Size) -> read Plan? {
+  require index + 1 < parade.formations.size
+
+  if draft_at(parade, index) is some(change)
+      and change.allowed == parade.formations[index + 1].beats
+      and change.rhythm == parade.rhythm {
+    return change.plan
+  }
+
+  some(plan) = untouched_at(parade, index) else return none
+  if plan.steps > room_at(parade, index) { return none }
+  plan
+}
+
+// Returns none if the change wasn't handed out, or is settled.
 fn repair_at(parade: Parade, index: Size) -> Repair? {
   require index + 1 < parade.formations.size
 
   some(handed_out) = handed_out_at(parade, index) else return none
-  (link, room) = (link_at(parade, index), room_at(parade, index))
-  if untouched_at(parade, index) is some(plan) and plan.steps <= room { return none }
-  Repair { link, standing: standing.routes(handed_out, link), room }
+  if settled_at(parade, index) is not none { return none }
+  link = link_at(parade, index)
+  Repair { link, standing: standing.routes(handed_out, link), room: room_at(parade, index) }
 }
 
 pub fn repairs(parade: Parade) -> List<Repair> {
@@ -119,7 +150,7 @@ fn answer_at(parade: Parade, index: Size, answers: Answers) -> Plan?? {
   if repair_at(parade, index) is some(repair) {
     mended = try answers.mended.get(repair)
     if mended is not none { return some(mended) }
-  } else if untouched_at(parade, index) is some(plan) {
+  } else if settled_at(parade, index) is some(plan) {
     return some(some(plan))
   }
 
@@ -312,7 +343,7 @@ pub proof fn is_no_worse_for_an_edition(
 }
 
 // A handed-out change whose pictures are untouched, and which still fits, is danced to the very
-// same routes, whatever the planner says.
+// same routes, whatever the planner says, unless a dropout has left it others.
 pub proof fn keeps_what_was_handed_out(
   parade: Parade,
   edition: Edition,
@@ -328,6 +359,9 @@ pub proof fn keeps_what_was_handed_out(
       and plan.to == parade.formations[index + 1].picture
       and parade.rhythm.beats_for(plan.steps) <= parade.formations[index + 1].beats {
     answer_at(parade, index, answers) == some(some(plan))
+      or (draft_at(parade, index) is some(left)
+        and left.allowed == parade.formations[index + 1].beats
+        and left.rhythm == parade.rhythm)
   }
 }
 

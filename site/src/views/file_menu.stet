@@ -10,9 +10,9 @@ import ../rules/parade { Parade }
 import ../rules/sample
 import ../state/studio
 
-// The largest parade takes less than this with every step of its edition, so a file that's bigger
-// is something else.
-const max_file_size = 3_000_000
+// The largest parade takes less than this with every step of its edition and of a dropout's draft,
+// so a file that's bigger is something else.
+const max_file_size = 6_000_000
 
 pub view FileMenu() {
   <menus.Popover class="ghost" aria-label="Parade file" popup_label="Files" popup_class="file-menu">
