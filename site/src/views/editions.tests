@@ -183,6 +183,37 @@ test "a touch-up of the sample costs one card, and a dropout none" {
   expect card_lines(tab) == before[..3] + before[4..]
 }
 
+fn delete(tab: BrowserTab, formation: Str) {
+  tab.click("Avenue")
+  select(tab, formation)
+  tab.click("Delete formation")
+  wait(500ms)
+  tab.click("Cards")
+}
+
+test "a copy that replaces its formation keeps its routes, whenever it's touched up" {
+  set_time_limit(180s)
+  (name, position, cells, number) = each(("Heart", 4, "C14 B14", 71), ("Wave", 3, "I21 H21", 68))
+  tab = open_handed_out_sample()
+  tab.click("Avenue")
+  select(tab, name)
+  tab.click("Add formation")
+  if each(true, false) {
+    delete(tab, name)
+    expect upkeep(tab) == "No cards to reprint."
+    use_tool(tab, "Move", "Formation {position}", cells)
+  } else {
+    use_tool(tab, "Move", "Formation {position + 1}", cells)
+    delete(tab, name)
+  }
+
+  expect upkeep(tab) == "1 card to reprint: No. {number}."
+  tab.reload()
+  wait(500ms)
+  tab.click("Cards")
+  expect upkeep(tab) == "1 card to reprint: No. {number}."
+}
+
 test "one dancer makes way for another who is walled in" {
   var (from, to) = (placed("A1", blue: "B1 A2"), placed("A1", blue: "B1 A2"))
   from.paint(Cell { x: 0, y: 12 }, :red)
