@@ -252,3 +252,27 @@ test "in a crowd that has drafts, one dropout after another alters nobody else's
     expect papers(parade) == wanted and reprints(parade) == listed
   }
 }
+
+test "a formation that's replaced by its copy costs just the cards that it would have cost itself" (
+  edits: Edits,
+  seed: u16,
+) {
+  set_time_limit(240s)
+  var dice = random.new(seed), parade = parade_of(["YYG/GB.Y/.B", "..YG/YB.G/B.Y", ".GY/B..YY/GB"])
+  for index in 0..3 { parade.formations[index].beats = 16 }
+  parade = handed_out(parade)
+  var replaced = copy parade
+  for kind in edits {
+    at = dice.below(3)
+    replaced.add_after(at)
+    replaced.formations[at + 1].beats = parade.formations[at].beats
+    replaced.remove(at)
+
+    // The rule goes by position, so the running order is left alone.
+    if kind is :add | :remove | :reorder { continue }
+    var same_dice = copy dice
+    apply(edit parade, kind, edit dice)
+    apply(edit replaced, kind, edit same_dice)
+    expect papers(replaced) == papers(parade) and verdicts(replaced) == verdicts(parade)
+  }
+}
