@@ -39,6 +39,7 @@ Once cards have been handed out:
 - If just the listed cards are reprinted, and everyone else dances the card they hold, they dance exactly the show on the stage.
 - Handing out changes nobody's steps, and a change that would be accepted with no edition is still accepted.
 - **Routes.** A route of the latest edition stands, in the change into the same formation, while both its ends hold its costume. The other dancers get short routes around those, within the change's beats. If the standing routes fit, none changes when nobody needs a new route, or when just one dancer does and can get round them. Otherwise few dancers are disturbed, though the fewest isn't promised.
+- If a formation that was added since the latest edition has the position in the running order that a deleted one had, it counts as that one, repainted.
 - Keeping routes comes before finishing early, but never before fitting. A late change asks for no more beats than it would with no edition, and those beats get it accepted.
 - Routes depend only on the parade and its latest edition, so moving a dancer back brings back the old cards.
 - **Numbers.** A dancer who starts in the same cell and costume keeps their number. The others of each costume, from the front left, take its leftover numbers, lowest first. Any more get new numbers, above all that were ever handed out. Numbers still left over are withdrawn.
@@ -70,7 +71,8 @@ The brief and the tickets left these open, so they're decisions:
 - No cards are shown while the change that they'd stop at is still being planned, as it may be just after a reload. A show that reaches that change ends there, and says that it's being planned.
 - A long card goes on to another sheet, so each of its changes has the dancer's number and the card's mark.
 - Beats are compared within each change, as a card numbers them. So moving beats from one change to another reprints every card.
-- A formation stays the same one when it's renamed, repainted or moved. One that's added is never taken for one that was deleted.
+- A formation stays the same one when it's renamed, repainted or moved. A deleted one's position is the one that it had in the latest edition. An edition from an older version doesn't name its first formation, so that counts as added if it's moved to such a position.
+- An added formation has 16 beats, even if it's a copy of one that has others. To replace that one and keep its cards, give it the same beats.
 - With just one formation there are no cards, so the page can't tell what to reprint. With no dancers, every number is withdrawn, and there's nothing to hand out.
 - "New in edition 2" prints the cards that are marked so, and not those that have become drafts since.
 - A newcomer who drops out before their card is handed out doesn't use up its number.

@@ -14,6 +14,8 @@ pub type Edition {
   // The highest dancer's number in this edition or any before it.
   pub readonly highest: Int,
   pub readonly show: Show,
+  // The formation that the show opens with, which older saves don't name.
+  pub readonly opening_id: Int?,
   // The formation that each change of the show leads into.
   pub readonly formation_ids: List<Int>,
   // One for each dancer of the show. There are none if everyone who had a card has dropped out.
@@ -49,6 +51,7 @@ pub fn Edition.checked(
   number: Int,
   highest: Int,
   show: Show,
+  opening_id: Int?,
   formation_ids: [Int],
   stamps: [Stamp],
 ) -> Edition? {
@@ -57,6 +60,7 @@ pub fn Edition.checked(
     edition.number == number
       and edition.highest == highest
       and edition.show == show
+      and edition.opening_id == opening_id
       and edition.formation_ids == formation_ids
       and edition.stamps == stamps
       and edition.draft is none
@@ -70,7 +74,7 @@ pub fn Edition.checked(
     return none
   }
 
-  Edition { number, highest, show, formation_ids, stamps }
+  Edition { number, highest, show, opening_id, formation_ids, stamps }
 }
 
 pub fn Edition.with_draft(take self, take draft: Show) -> Edition {
@@ -78,6 +82,8 @@ pub fn Edition.with_draft(take self, take draft: Show) -> Edition {
 
   Edition { ..self, draft }
 }
+
+pub fn Edition.has_formation(self, id: Int) -> Bool { @opening_id == id or @formation_ids.has(id) }
 
 // A retired number is on no card, and is too low to be given as a new one.
 pub spec fn Edition.has_retired(self, number: Int) -> Bool {

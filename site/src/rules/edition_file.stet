@@ -14,6 +14,7 @@ type Serial = Int where 1 <= it <= 1_000_000_000
 pub data SavedEdition is Json {
   number: Serial,
   highest: Serial,
+  opening_id: Int? = none,
   opening: Picture,
   changes: List<SavedChange>,
   cards: List<SavedCard>,
@@ -44,6 +45,7 @@ pub fn write(edition: Edition) -> SavedEdition {
   SavedEdition {
     number: edition.number,
     highest: edition.highest,
+    opening_id: edition.opening_id,
     opening: show.opening,
     changes: List.filled_by(show.legs.size, index => SavedChange {
       formation_id: edition.formation_ids[index],
@@ -106,7 +108,8 @@ pub fn read(saved: SavedEdition) -> Edition? {
   show = try read_show(SavedShow { opening: saved.opening, legs, routes })
   formation_ids = saved.changes.map(change => change.formation_id)
   stamps = cards.map(card => Stamp { number: card.number, edition: card.edition })
-  handed_out = try Edition.checked(saved.number, saved.highest, show, formation_ids, stamps)
+  handed_out =
+    try Edition.checked(saved.number, saved.highest, show, saved.opening_id, formation_ids, stamps)
   draft = saved.draft else return handed_out
   handed_out.with_draft(try read_show(draft))
 }

@@ -74,7 +74,7 @@ test "an edition with no changes, or with dancers and no cards, is refused" {
   expect json.try_decode<Edition>(`{"number":1,"highest":1,` + rest) is none
 }
 
-test "a new formation isn't taken for one that was handed out and then deleted" {
+test "a new formation doesn't get the id of one that was handed out and then deleted" {
   var parade = Parade { ..parade_of(["Y", "Y", "Y"]), edition: json.decode<Edition>(saved) }
   parade.remove(1)
   parade.add_after(1)

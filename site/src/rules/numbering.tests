@@ -10,7 +10,7 @@ fn edition_of(opening: Picture, given: [Int], highest: Int) -> Edition {
   var show = Show(opening)
   show.extend(planned(opening, opening), Rhythm {}, 4)
   stamps = given.map(number => Stamp { number, edition: 1 })
-  Edition.checked(1, highest, show, [2], stamps) else panic("that isn't an edition")
+  Edition.checked(1, highest, show, 1, [2], stamps) else panic("that isn't an edition")
 }
 
 fn labelled(opening: Picture, latest: Edition?) -> Text {

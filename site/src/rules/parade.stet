@@ -38,13 +38,25 @@ pub fn Parade.name_at(self, index: Size) -> Text {
   if name.is_empty() { "Formation {index + 1}" } else { name }
 }
 
+// Which of the latest edition's changes leads into the same formation as the change at this index.
+// A formation that has been added since, and stands where a deleted one did, counts as that one.
+pub fn Parade.edition_change_at(self, index: Size) -> Size? {
+  require index + 1 < @formations.size
+
+  some(edition) = @edition else return none
+  id = @formations[index + 1].id
+  if edition.has_formation(id) { return edition.formation_ids.find(id) }
+  replaced = try edition.formation_ids.get(index)
+  if @index_of(replaced) is none { index } else { none }
+}
+
 // The new formation starts as a copy of the one before it, so that their counts match.
 pub fn Parade.add_after(edit self, index: Size) {
   if @formations.size == max_formations { return }
 
-  // A deleted formation's id would bring its handed-out routes with it.
+  // With a deleted formation's id, it would pass for that one wherever it stood.
   var id = 1
-  while @index_of(id) is not none or (@edition is some(edition) and edition.formation_ids.has(id)) {
+  while @index_of(id) is not none or (@edition is some(edition) and edition.has_formation(id)) {
     id += 1
   }
 

@@ -1,5 +1,6 @@
 import ./helpers { parade_of }
 import ./picture { Place }
+import ./roll { handed_out }
 
 test "a new formation copies the one before it, under an id of its own" {
   var parade = parade_of(["Y", ".Y", "..Y"])
@@ -8,6 +9,32 @@ test "a new formation copies the one before it, under an id of its own" {
   expect parade.formations.map(formation => formation.id) == [2, 1, 3]
   expect parade.formations[1].picture == parade.formations[0].picture
   expect parade.name_at(1) == "Formation 2"
+}
+
+fn edition_changes(parade: Parade) -> List<Size?> {
+  List.filled_by(parade.formations.size - 1, index => parade.edition_change_at(index))
+}
+
+test "an added formation counts as a deleted one just while it stands where that one did" {
+  var parade = handed_out(parade_of(["Y", "Y", "Y", "Y"]))
+  parade.add_after(1)
+  expect edition_changes(parade) == [0, none, 1, 2]
+  parade.remove(1)
+  expect edition_changes(parade) == [0, 1, 2]
+  parade.formations.swap(1, 3)
+  expect edition_changes(parade) == [2, 1, none]
+  parade.remove(2)
+  expect edition_changes(parade) == [2, 1]
+}
+
+test "the formation that an edition opened with isn't an added one, and its copy is" {
+  var parade = json.decode<Parade>(json.encode(handed_out(parade_of(["Y", "Y", "Y", "Y"]))))
+  parade.remove(1)
+  parade.formations.swap(0, 1)
+  expect edition_changes(parade) == [none, 2]
+  parade.remove(1)
+  parade.add_after(0)
+  expect edition_changes(parade) == [0, 2]
 }
 
 test "a parade keeps from one to sixteen formations" {

@@ -73,7 +73,7 @@ fn handed_out_at(parade: Parade, index: Size) -> read Plan? {
   require index + 1 < parade.formations.size
 
   some(edition) = parade.edition else return none
-  at = try edition.formation_ids.find(parade.formations[index + 1].id)
+  at = try parade.edition_change_at(index)
   edition.show.changes[at].plan
 }
 
@@ -297,7 +297,7 @@ pub proof fn is_accepted_once_given(parade: Parade, edited: Parade, index: Size,
   require edited.formations[index + 1].picture == parade.formations[index + 1].picture
 
   claim if judge(parade, index, answers) is :late(needed)
-      and edited.formations[index + 1].id == parade.formations[index + 1].id
+      and edited.edition_change_at(index) == parade.edition_change_at(index)
       and edited.formations[index + 1].beats >= needed {
     judge(edited, index, answers) is :accepted(_) | :planning
   }
@@ -309,7 +309,7 @@ pub proof fn is_accepted_once_given(parade: Parade, edited: Parade, index: Size,
 
   prove link_at(edited, index) == link_at(parade, index)
 
-  if edited.formations[index + 1].id == parade.formations[index + 1].id {
+  if edited.edition_change_at(index) == parade.edition_change_at(index) {
     prove handed_out_at(edited, index) == handed_out_at(parade, index)
     prove untouched_at(edited, index) == untouched_at(parade, index)
     if judge(parade, index, answers) is :late(needed)
@@ -353,6 +353,7 @@ pub proof fn keeps_what_was_handed_out(
 ) {
   require index + 1 < parade.formations.size and parade.edition == edition
   require edition.formation_ids.get(at) == parade.formations[index + 1].id
+    or parade.edition_change_at(index) == at
 
   spec plan = edition.show.changes[at].plan
   claim if plan.from == parade.formations[index].picture

@@ -189,6 +189,7 @@ pub fn can_hand_out(parade: Parade, show: Show) -> Bool {
 pub fn next_edition(parade: Parade, show: Show) -> Edition {
   require can_hand_out(parade, show)
   claim result.show == show and result.number == (parade.edition?.number else 0) + 1
+  claim result.opening_id == parade.formations[0].id
   claim result.formation_ids == parade.formations[1..].map(formation => formation.id)
   claim result.stamps.map(stamp => stamp.number) == numbering.numbers(show, parade.edition)
   claim if parade.edition is some(earlier) { result.highest >= earlier.highest }
@@ -210,5 +211,5 @@ pub fn next_edition(parade: Parade, show: Show) -> Edition {
 
   highest = max(numbers.max() else 0, parade.edition?.highest else 0)
   formation_ids = parade.formations[1..].map(formation => formation.id)
-  Edition.checked(number, highest, show, formation_ids, stamps) else panic("that isn't an edition")
+  Edition.checked(number, highest, show, parade.formations[0].id, formation_ids, stamps) else panic("that isn't an edition")
 }
