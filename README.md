@@ -32,6 +32,7 @@ Press `?` for the keys.
 - The stage shows each dancer where their card puts them.
 - A card that's printed again, after a reload or from the downloaded file, matches those already handed out, as long as the parade hasn't been edited. The latest edition is saved with its routes. Any other card relies on the planner giving the same answer each time.
 - The director's work isn't lost without a question. The browser keeps one parade, so the page asks before another replaces it, unless it's the untouched sample or blank. If edits couldn't be saved, the browser asks before the page is left.
+- A double click or tap counts as one press on anything that closes a question or a menu, and on *Delete formation*. Quick presses on the grid, Undo, Redo and the beat buttons each count.
 - Each edit is saved at once, where a killed browser doesn't lose it. A field that's being typed in is saved when the page is hidden or left.
 
 Once cards have been handed out:
@@ -77,7 +78,7 @@ The brief and the tickets left these open, so they're decisions:
 - "New in edition 2" prints the cards that are marked so, and not those that have become drafts since.
 - A newcomer who drops out before their card is handed out doesn't use up its number.
 - If the holder of an edition's last card drops out, leaving only newcomers, the edition stays with no cards, so that its numbers aren't given again.
-- A double click on *Drop out* counts as one press, since the next card slides under the pointer.
+- A double click on *Drop out* counts as one press, since the next card slides under the pointer. So does one on any button that its first press takes away, such as a notice's.
 - A saved parade that can't be read stays as it is, with no download. The page says so and opens another, and the next edit moves the unreadable text to the storage key "parade.unread".
 - With a mirror on, tapping a dancer away clears the mirrored cell too, whatever its costume, as the eraser does.
 - Undo lasts until the page is left or reloaded, or another tab edits the parade.

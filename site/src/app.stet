@@ -1,8 +1,10 @@
+import browser
 import widgets/dialog
 import widgets/tabs
 import widgets/toasts
 import widgets/tooltips
 import ./state/commands
+import ./state/double_presses
 import ./state/screens
 import ./state/studio
 import ./views/cards { Cards }
@@ -24,7 +26,7 @@ claim before studio.replace_parade(_) {
 claim before studio.forget_editions() { dialog.confirm returned true }
 
 view Page() {
-  <div class="app dark" on.keydown={commands.press(event)}>
+  <div class="app dark" on.mount={double_presses.guard(element)} on.keydown={commands.press(event)}>
     <Masthead/>
     <main>
       <tabs.Panel id="screens" class="screen">

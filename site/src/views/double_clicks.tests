@@ -112,15 +112,18 @@ fn outcome(tab: BrowserTab, steps: [Text], presses: Int, is_by_touch: Bool) -> (
     tab.click(last)
   }
 
+  // A tooltip, and the name of the cell under the pointer, only show where the pointer has been.
   wait(600ms)
-  (tab.screen(), saved(tab))
+  tips = tab.texts(role(:tooltip))
+  var screen = tab.screen().lines().filter(line => not tips.has(line)).join("\n")
+  for cell in tab.texts(css(".cursor text")) { screen = screen.replace(cell, "") }
+  (screen, saved(tab))
 }
 
 // The ways in which a double click or tap does anything that one press doesn't.
 fn that_count_twice(width: Int, height: Int, is_by_touch: Bool) -> List<List<Text>> {
   tab = open_tab("/")
   tab.resize(width, height)
-  tab.set_frame_rate(4)
   ways_to_close().filter(steps => {
     outcome(tab, steps, 2, is_by_touch) != outcome(tab, steps, 1, is_by_touch)
   })

@@ -22,6 +22,7 @@ pub view Inspector() {
         class="ghost icon"
         aria-label="Delete formation"
         data-tip="Delete this formation"
+        data-one-press=""
         disabled={studio.parade.formations.size == 1}
         on.click={studio.remove_formation()}
       >
