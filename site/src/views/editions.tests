@@ -2,7 +2,7 @@
 import test_tabs { BrowserTab, css, open_tab, wait }
 import ../helpers { drag_through, open_whole, select }
 import ../rules/grid { Cell }
-import ../rules/helpers as pictures { parade_of, placed }
+import ../rules/helpers as pictures { drawn, parade_of, placed }
 import ../rules/picture { Picture }
 import ./file_menu { open_text, pick }
 import ./reprinting { card_lines }
@@ -239,6 +239,21 @@ test "keeping routes comes before finishing early, but not before fitting" {
   expect tab.texts(css("article h3")) == ["A1", "D1", "C4"].map(cell => "Formation 2: go to {cell}")
   set_beats(tab, "Formation 2", 5)
   expect tab.texts(css(".change small")) == ["needs 6"]
+}
+
+test "a crowded change that's accepted with 6 beats is accepted with 7 and 8, after a reload too" {
+  set_time_limit(180s)
+  from = drawn("WWYBGYG./..W..B.G/YB.G.G.Y/.W..YWBG/.B.B.GW./WBYGY.YB")
+  to = drawn(".GG...WY/.B.YY..B/WBW.WWGB/BBY....W/GYW...BY/YGGGYBG.")
+  tab = open_handed_out([from, to], 8)
+  use_tool(tab, "Move", "Formation 2", "C20 F20")
+  for beats in [6, 7, 8] {
+    set_beats(tab, "Formation 2", beats)
+    expect tab.texts(css(".change")) == ["{beats} beats ✓ fits"]
+    tab.reload()
+    wait(500ms)
+    expect tab.texts(css(".change")) == ["{beats} beats ✓ fits"]
+  }
 }
 
 // The trio, with a card of each of two editions and a draft.
