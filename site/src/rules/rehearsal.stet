@@ -324,6 +324,27 @@ pub proof fn is_accepted_once_given(parade: Parade, edited: Parade, index: Size,
   }
 }
 
+// More beats never undo an acceptance, whatever the planner finds or misses with each number of
+// them. The change may be planned again first.
+pub proof fn stays_accepted_with_more_beats(
+  parade: Parade,
+  edited: Parade,
+  index: Size,
+  answers: Answers,
+) {
+  require index + 1 < parade.formations.size and edited.formations.size == parade.formations.size
+  require edited.rhythm == parade.rhythm and edited.edition == parade.edition
+  require every at, formation in edited.formations {
+    formation.id == parade.formations[at].id and formation.picture == parade.formations[at].picture
+  }
+
+  require edited.formations[index + 1].beats >= parade.formations[index + 1].beats
+
+  claim if judge(parade, index, answers) is :accepted(_) {
+    judge(edited, index, answers) is :accepted(_) | :planning
+  }
+}
+
 // An edition never costs a change its acceptance, or makes it ask for more beats.
 pub proof fn is_no_worse_for_an_edition(
   parade: Parade,

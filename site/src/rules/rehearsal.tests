@@ -1,13 +1,19 @@
 import ../planner/mending { mended }
 import ../planner/search { planned }
+import ./dropout { dropped }
 import ./helpers { parade_of }
+import ./roll { handed_out, redrawn }
 
 pub fn answers_for(parade: Parade) -> Answers {
+  answers_from(parade, link => planned(link.from, link.to), repair => mended(repair))
+}
+
+fn answers_from(parade: Parade, plan: fn(Link) -> Plan?, mend: fn(Repair) -> Plan?) -> Answers {
   var answers = Answers()
   while next_job(parade, answers) is some(job) {
     match job {
-      :plan(link) => answers.record(link, planned(link.from, link.to))
-      :mend(repair) => answers.record_mended(repair, mended(repair))
+      :plan(link) => answers.record(link, plan(link))
+      :mend(repair) => answers.record_mended(repair, mend(repair))
     }
   }
 
@@ -42,4 +48,30 @@ test "a change that has no plan isn't played" {
   answers.record(link_at(parade, 0), none)
   expect verdicts(parade, answers) == [:stuck, :planning]
   expect playable_show(parade, answers).changes.is_empty()
+}
+
+type Room = Int where 0 <= it <= 12
+
+// The real planner seldom misses with more beats what it found with fewer, so this one often does.
+test "more beats never undo an acceptance, however fickle the planner is" (
+  lucky: List<Room>,
+  has_dropout: Bool,
+) {
+  var parade = redrawn(handed_out(parade_of(["Y/G/B", ".Y/.G/.B"])), ["Y/G/B", "..Y/.G/.B"])
+  if has_dropout { parade = dropped(parade, 3) }
+  var was_accepted = false
+  for beats in 1..=16 {
+    parade.formations[1].beats = beats
+    answers = answers_from(
+      parade,
+      _ => none,
+      repair => {
+        if lucky.any(room => room == repair.room) { mended(repair) } else { none }
+      },
+    )
+
+    is_accepted = judge(parade, 0, answers) is :accepted(_)
+    expect is_accepted or not was_accepted
+    was_accepted = is_accepted
+  }
 }
