@@ -27,7 +27,7 @@ Press `?` for the keys.
 - If two formations that follow each other have different counts, each costume that differs is reported with both numbers.
 - No two dancers share a cell or pass through each other. One may step into a cell as another leaves it.
 - Nobody exceeds the pace.
-- A change is accepted if it has a plan that fits in its beats.
+- A change is accepted if it has a plan that fits in its beats. With all else the same, more beats never undo an acceptance.
 - With no edition, and unless dancers get in each other's way, a change asks for the fewest beats that any safe plan needs. Where they do, it may last longer, and the shortest plan isn't promised.
 - The stage shows each dancer where their card puts them.
 - A card that's printed again, after a reload or from the downloaded file, matches those already handed out, as long as the parade hasn't been edited. The latest edition is saved with its routes. Any other card relies on the planner giving the same answer each time.
@@ -82,7 +82,8 @@ The brief and the tickets left these open, so they're decisions:
 - A saved parade that can't be read stays as it is, with no download. The page says so and opens another, and the next edit moves the unreadable text to the storage key "parade.unread".
 - With a mirror on, tapping a dancer away clears the mirrored cell too, whatever its costume, as the eraser does.
 - Undo lasts until the page is left or reloaded, or another tab edits the parade.
-- "Needs 14" is for the shortest plan that was found, and the report says so. Giving it those beats always gets it accepted. With an edition, it's the shorter of a fresh plan and the handed-out one, if both formations are untouched. A way round the standing routes is only looked for within the beats that a change has, so fewer may turn out to do.
+- "Needs 14" is for the shortest plan that was found, and the report says so. Giving it those beats always gets it accepted. With an edition, it's the shortest of a fresh plan and, if both formations are untouched, the handed-out one and the one that a dropout left. A way round the standing routes is only looked for within the beats that a change has, so fewer may turn out to do.
+- If nothing else fits, that way round is looked for with each smaller number of beats too, and the change is danced to the first that's found, from the least.
 - In a very crowded section, such as one with no empty cell, the planner may give up after several seconds. The change then says "No route found", and that there may be one. Nothing on the page says that there's no way through.
 - There's no "try longer". The same two formations always get the same answer, or with an edition, the same parade does.
 

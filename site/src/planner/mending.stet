@@ -4,7 +4,7 @@
 // crowd, one who makes way can set off an avalanche, so that's attempted several times. If no
 // attempt works, the change is planned afresh, and everyone is tried on their old route from there.
 import random
-import ../rules/answers { Repair }
+import ../rules/answers { Repair, is_for }
 import ../rules/grid { Cell }
 import ../rules/picture { Place }
 import ../rules/plan { Plan, Route }
@@ -49,12 +49,19 @@ pub type Mending {
   untried: List<Route> = [],
   best: List<Walker>? = none,
   afresh: Search? = none,
+  // What planning afresh gives, once that's known. It saves a search, and alters no answer.
+  pub readonly fresh: Plan??,
   work_limit: Int = max_work,
 }
+  claim if @afresh is some(search) {
+    search.from == @repair.link.from and search.to == @repair.link.to
+  }
+  claim if @fresh is some(answer) { is_for(answer, @repair.link) }
 
 // Returns none if no standing route can be kept within the change's beats. The pictures' counts
 // have to match.
-pub fn Mending.begin(repair: Repair) -> Mending? {
+pub fn Mending.begin(repair: Repair, fresh: Plan?? = none) -> Mending? {
+  proved require if fresh is some(answer) { is_for(answer, repair.link) }
   claim if result is some(mending) { mending.repair == repair }
   claim never uses Clock
   claim never uses Random
@@ -75,7 +82,7 @@ pub fn Mending.begin(repair: Repair) -> Mending? {
   walkers =
     kept.map(route => pinned(route, steps)) + chosen.trips.map(trip => straight_walker(trip, steps))
   crowd = Crowd(steps, walkers, 0)
-  Mending { repair, outset: crowd, crowd, allowance: chosen.trips.size + 4 }
+  Mending { repair, outset: crowd, crowd, allowance: chosen.trips.size + 4, fresh }
 }
 
 fn pinned(route: Route, steps: Size) -> Walker {
@@ -102,7 +109,10 @@ pub fn Mending.advance(edit self) -> Progress {
     return match search.advance() {
       :searching => :searching
       :found(plan) => @go_back_from(plan)
-      :stuck => :stuck
+      :stuck => {
+        @fresh = some(none)
+        :stuck
+      }
     }
   }
 
@@ -159,6 +169,10 @@ fn Mending.attempt(edit self) -> Progress {
 
   if not is_worth_it {
     if @best is some(best) { return :found(@finish(copy best)) }
+    if @fresh is some(answer) and (answer is not some(plan) or plan.steps > @repair.room) {
+      return :stuck
+    }
+
     @afresh = Search(@repair.link.from, @repair.link.to)
     return :searching
   }
@@ -178,6 +192,9 @@ fn Mending.attempt(edit self) -> Progress {
 }
 
 fn Mending.go_back_from(edit self, plan: Plan) -> Progress {
+  proved require is_for(plan, @repair.link)
+
+  @fresh = some(some(plan))
   if plan.steps > @repair.room { return :stuck }
   steps = min(max(plan.steps, @outset.traffic.steps) + 4, @repair.room)
   (@safe, @untried) = (plan.routes.map(route => walker_on(route, steps)), @repair.standing)

@@ -66,6 +66,19 @@ test "the mending gives up if the beats can't be enough" {
   expect mended(repair_of(planned(from, from), from, to, 2)) is none
 }
 
+test "a mending that fails leaves the fresh plan, so that it isn't searched for twice" {
+  (from, to) = (placed("A1", green: "A2", blue: "M21"), placed("A2", green: "A1", blue: "M21"))
+  repair = repair_of(planned(from, from), from, to, 2)
+  first = run_out(Mending.begin(repair) else panic("blue's route stands"))
+  expect first.fresh == some(some(planned(from, to)))
+  expect run_out(Mending.begin(repair, first.fresh) else panic("it did before")).afresh is none
+}
+
+fn run_out(take mending: Mending) -> Mending {
+  while mending.advance() is :searching {}
+  mending
+}
+
 // A plain model. It follows every cell that the dancer could be in, a step at a time.
 fn can_get_round(repair: Repair, start: Cell, goal: Cell) -> Bool {
   others = repair.standing.map(one => one.lasting(repair.room).cells)

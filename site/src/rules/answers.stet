@@ -55,9 +55,16 @@ pub fn Answers.keep_only(edit self, links: [Link], repairs: [Repair]) {
   }
 
   claim every repair: Repair {
-    @mended.get(repair) == if repairs.has(repair) { (old @mended).get(repair) } else { none }
+    @mended.get(repair) == if is_among(repair, repairs) { (old @mended).get(repair) } else { none }
   }
 
   @known.retain((link, _) => links.has(link))
-  @mended.retain((repair, _) => repairs.has(repair))
+  @mended.retain((repair, _) => is_among(repair, repairs))
+}
+
+// A change may fall back on its own repair with less room.
+fn is_among(repair: Repair, repairs: [Repair]) -> Bool {
+  repairs.any(other => {
+    repair.room <= other.room and repair.link == other.link and repair.standing == other.standing
+  })
 }

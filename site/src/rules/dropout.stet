@@ -76,8 +76,14 @@ fn edition_without(parade: Parade, show: Show, dancer: Size, latest: Edition) ->
   rest = show.without(dancer)
   stamps = held_stamps(rest, numbers, latest) else return latest.without(number).with_draft(rest)
   formation_ids = parade.formations[1..].map(formation => formation.id)
-  Edition.checked(latest.number, latest.highest, rest, parade.formations[0].id, formation_ids, stamps)
-    else panic("that isn't an edition")
+  Edition.checked(
+    latest.number,
+    latest.highest,
+    rest,
+    parade.formations[0].id,
+    formation_ids,
+    stamps,
+  ) else panic("that isn't an edition")
 }
 
 // Returns none if any card is a draft.

@@ -1,13 +1,13 @@
 // Judges each change of a parade, and joins up as many as can be played.
 import ./answers { Answers, Link, Repair }
 import ./card
-import ./change { Beats, Change, max_beats }
+import ./change { Beats, Change, goes_a_cell_a_step, max_beats }
 import ./costume { Costume }
 import ./edition { Edition }
 import ./headcount { Mismatch, is_exact_report }
 import ./parade { Parade }
 import ./plan { Plan }
-import ./rhythm { Steps, max_steps }
+import ./rhythm { Rhythm, Steps, max_steps }
 import ./roll
 import ./show { Show }
 import ./standing
@@ -58,14 +58,17 @@ pub fn matching_links(parade: Parade) -> List<Link> {
   links.filter(link => headcount.mismatches(link.from, link.to).is_empty())
 }
 
-// How many steps the change's beats have room for.
+// How many steps these beats have room for.
+fn room_in(rhythm: Rhythm, beats: Beats) -> Steps {
+  claim every steps: Steps { (steps <= result) == (rhythm.beats_for(steps) <= beats) }
+
+  rhythm.free_counts(beats * rhythm.pace)
+}
+
 fn room_at(parade: Parade, index: Size) -> Steps {
   require index + 1 < parade.formations.size
-  claim every steps: Steps {
-    (steps <= result) == (parade.rhythm.beats_for(steps) <= parade.formations[index + 1].beats)
-  }
 
-  parade.rhythm.free_counts(parade.formations[index + 1].beats * parade.rhythm.pace)
+  room_in(parade.rhythm, parade.formations[index + 1].beats)
 }
 
 // The latest edition's plan for the change into the same formation.
@@ -106,6 +109,7 @@ fn draft_at(parade: Parade, index: Size) -> read Change? {
 // The plan of a change that can be danced just as a dropout left it, or else as it was handed out.
 fn settled_at(parade: Parade, index: Size) -> read Plan? {
   require index + 1 < parade.formations.size
+  claim if result is some(plan) { plan.steps <= room_at(parade, index) }
 
   if draft_at(parade, index) is some(change)
       and change.allowed == parade.formations[index + 1].beats
@@ -128,6 +132,49 @@ fn repair_at(parade: Parade, index: Size) -> Repair? {
   Repair { link, standing: standing.routes(handed_out, link), room: room_at(parade, index) }
 }
 
+// The same repair, as it would be if the change had only this many beats.
+fn tighter(repair: Repair, rhythm: Rhythm, beats: Beats) -> Repair {
+  Repair { ..repair, room: room_in(rhythm, beats) }
+}
+
+// Whether everyone has a place of their costume within this many steps, as they do in any plan.
+fn is_in_reach(link: Link, steps: Steps) -> Bool {
+  goals = link.to.places()
+  link.from.places().all(start => {
+    goals.any(goal => goal.costume == start.costume and start.cell.distance(goal.cell) <= steps)
+  })
+}
+
+// The planner may miss with more beats what it finds with fewer, so before a change is called late
+// it's tried with each smaller number, from the least. This is the first that hasn't failed.
+fn fallback_at(parade: Parade, index: Size, answers: Answers) -> Repair? {
+  require index + 1 < parade.formations.size
+  claim if result is some(fallback) {
+    repair_at(parade, index) is some(repair)
+      and answers.mended.get(fallback) is not some(none)
+      and fallback.room <= room_at(parade, index)
+      and any beats in 1..parade.formations[index + 1].beats {
+        fallback == tighter(repair, parade.rhythm, beats)
+      }
+  }
+
+  claim if result is none and repair_at(parade, index) is some(repair) {
+    every beats in 1..parade.formations[index + 1].beats {
+      not is_in_reach(repair.link, room_in(parade.rhythm, beats))
+        or answers.mended.get(tighter(repair, parade.rhythm, beats)) is some(none)
+    }
+  }
+
+  repair = try repair_at(parade, index)
+  for beats in 1..parade.formations[index + 1].beats {
+    fallback = tighter(repair, parade.rhythm, beats)
+    if not is_in_reach(repair.link, fallback.room) { continue }
+    if answers.mended.get(fallback) is not some(none) { return fallback }
+  }
+
+  none
+}
+
 pub fn repairs(parade: Parade) -> List<Repair> {
   List.filled_by(parade.formations.size - 1, index => repair_at(parade, index)).filter_map(it => it)
 }
@@ -141,6 +188,15 @@ fn answer_at(parade: Parade, index: Size, answers: Answers) -> Plan?? {
   claim terminates
   claim if parade.edition is none { result == afresh }
   claim if result is some(none) { afresh is some(none) }
+
+  // It's late only if there's nothing to fall back on.
+  claim if result is some(some(plan)) and plan.steps > room_at(parade, index) {
+    settled_at(parade, index) is none
+      and fallback_at(parade, index, answers) is none
+      and (afresh is not some(some(fresh)) or fresh.steps > room_at(parade, index))
+      and (draft_at(parade, index) is not some(left) or left.plan.steps > room_at(parade, index))
+  }
+
   claim if result is some(some(plan)) {
     plan.from == parade.formations[index].picture
       and plan.to == parade.formations[index + 1].picture
@@ -154,13 +210,19 @@ fn answer_at(parade: Parade, index: Size, answers: Answers) -> Plan?? {
     return some(some(plan))
   }
 
-  // A change that has lost some beats needn't ask for more than its cards take.
+  (left, room) = (draft_at(parade, index)?.plan, room_at(parade, index))
+  if left is some(plan) and plan.steps <= room { return some(some(plan)) }
   fresh = try answers.known.get(link_at(parade, index))
-  if untouched_at(parade, index) is some(plan) and plan.steps < (fresh?.steps else max_steps + 1) {
-    return some(some(plan))
-  }
+  if fresh is some(plan) and plan.steps <= room { return some(fresh) }
+  if fallback_at(parade, index, answers) is some(repair) { return answers.mended.get(repair) }
 
-  some(fresh)
+  // A change that has lost some beats needn't ask for more than its cards take.
+  some(shorter(shorter(fresh, untouched_at(parade, index)), left))
+}
+
+// A plan that's longer than any fresh one might need more beats than a change can have.
+fn shorter(found: Plan?, other: Plan?) -> Plan? {
+  if other is some(plan) and plan.steps < (found?.steps else max_steps + 1) { other } else { found }
 }
 
 pub type Job = plan(Link) | mend(Repair)
@@ -184,7 +246,9 @@ pub fn next_job(parade: Parade, answers: Answers) -> Job? {
       return :mend(repair)
     }
 
-    return :plan(link_at(parade, index))
+    link = link_at(parade, index)
+    if not answers.known.has(link) { return :plan(link) }
+    return :mend(fallback_at(parade, index, answers) else panic("it's waiting for nothing"))
   }
 
   none
@@ -342,6 +406,51 @@ pub proof fn stays_accepted_with_more_beats(
 
   claim if judge(parade, index, answers) is :accepted(_) {
     judge(edited, index, answers) is :accepted(_) | :planning
+  }
+
+  prove link_at(edited, index) == link_at(parade, index)
+  prove edited.edition_change_at(index) == parade.edition_change_at(index)
+  prove handed_out_at(edited, index) == handed_out_at(parade, index)
+  prove untouched_at(edited, index) == untouched_at(parade, index)
+  prove draft_at(edited, index) == draft_at(parade, index)
+  prove room_at(parade, index) <= room_at(edited, index)
+
+  if answer_at(parade, index, answers) is some(some(plan))
+      and plan.steps <= room_at(parade, index) {
+    if repair_at(edited, index) is some(repair) and fallback_at(edited, index, answers) is none {
+      prove every beats in 1..=parade.formations[index + 1].beats {
+        beats == edited.formations[index + 1].beats
+          or answers.mended.get(tighter(repair, parade.rhythm, beats)) is not some(some(_))
+      } by {
+        if answers.mended.get(tighter(repair, parade.rhythm, beats)) is some(some(found)) {
+          plans_are_in_reach(found, room_in(parade.rhythm, beats))
+        }
+      }
+    }
+
+    prove answer_at(edited, index, answers) is not some(none)
+    prove if answer_at(edited, index, answers) is some(some(other)) {
+      other.steps <= room_at(edited, index)
+    }
+  }
+}
+
+proof fn plans_are_in_reach(plan: Plan, steps: Steps) {
+  require plan.steps <= steps
+  claim is_in_reach(Link { from: plan.from, to: plan.to }, steps)
+
+  prove every route in plan.routes { route.start().cell.distance(route.end().cell) <= steps } by {
+    goes_a_cell_a_step(route, plan.steps, plan.steps)
+  }
+
+  prove every start in plan.from.places() {
+    any goal in plan.to.places() {
+      goal.costume == start.costume and start.cell.distance(goal.cell) <= steps
+    }
+  } by {
+    prove plan.from.at(start.cell) == start.costume
+    prove any route in plan.routes { route.start() == start }
+    prove every route in plan.routes { plan.to.places().has(route.end()) }
   }
 }
 

@@ -75,3 +75,11 @@ test "more beats never undo an acceptance, however fickle the planner is" (
     was_accepted = is_accepted
   }
 }
+
+test "forgetting other answers keeps those that a change has fallen back on" {
+  var parade = redrawn(handed_out(parade_of(["Y/G", ".Y/.G"])), ["Y/G", "..Y/.G"])
+  parade.formations[1].beats = 16
+  var answers = answers_from(parade, _ => none, it => if it.room == 5 { mended(it) } else { none })
+  answers.keep_only(matching_links(parade), repairs(parade))
+  expect verdicts(parade, answers) == [:accepted(3)]
+}

@@ -211,5 +211,6 @@ pub fn next_edition(parade: Parade, show: Show) -> Edition {
 
   highest = max(numbers.max() else 0, parade.edition?.highest else 0)
   formation_ids = parade.formations[1..].map(formation => formation.id)
-  Edition.checked(number, highest, show, parade.formations[0].id, formation_ids, stamps) else panic("that isn't an edition")
+  Edition.checked(number, highest, show, parade.formations[0].id, formation_ids, stamps)
+    else panic("that isn't an edition")
 }

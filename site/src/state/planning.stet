@@ -31,9 +31,10 @@ task do_next_job {
       @answers.record(link, answer)
     }
     some(:mend(repair)) => {
-      answer = await mend_in_turns(repair)
+      (answer, fresh) = await mend_in_turns(repair, @answers.known.get(repair.link))
       make_room()
       @answers.record_mended(repair, answer)
+      if fresh is some(found) { @answers.record(repair.link, found) }
     }
   }
 }
@@ -61,10 +62,14 @@ fn search_in_turns(link: Link) -> Plan? {
   }
 }
 
-fn mend_in_turns(repair: Repair) -> Plan? {
-  claim mends(result, repair)
+// It's given what planning afresh gives, if that's known, and gives it back if it is by then.
+fn mend_in_turns(repair: Repair, fresh: Plan??) -> (Plan?, Plan??) {
+  proved require if fresh is some(answer) { is_for(answer, repair.link) }
+  claim mends(result.0, repair)
+  claim if result.1 is some(answer) { is_for(answer, repair.link) }
 
-  var mending = try Mending.begin(repair), next_pause = 0
+  var mending = Mending.begin(repair, fresh) else return (none, fresh)
+  var next_pause = 0
   loop {
     if mending.work() >= next_pause {
       await sleep(1ms)
@@ -73,8 +78,8 @@ fn mend_in_turns(repair: Repair) -> Plan? {
 
     match mending.advance() {
       :searching => {}
-      :found(plan) => return plan
-      :stuck => return none
+      :found(plan) => return (plan, mending.fresh)
+      :stuck => return (none, mending.fresh)
     }
   }
 }
