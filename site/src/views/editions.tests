@@ -344,3 +344,45 @@ test "with no cards left, the page still says which to withdraw" {
   expect upkeep(tab) == "No cards to reprint. Withdrawn: No. 1."
   expect tab.is_disabled("Hand out") and tab.is_enabled("Plan afresh")
 }
+
+// The trio, from a file in which one of its edition's numbers has been set.
+fn open_trio_with(was: Str, now: Str) -> BrowserTab {
+  saved = open_trio().stored(:unsent, "parade") else panic("nothing was saved")
+  expect saved.contains(was)
+  tab = open_tab("/", browser: "print shop")
+  open_text(tab, saved.replace(was, now))
+  tab
+}
+
+fn join_in_lane_g(tab: BrowserTab) {
+  for i, cell in ["G5", "G3", "G1"] { use_tool(tab, "Gold", "Formation {i + 1}", cell) }
+}
+
+const run_out = "The numbers have run out. Planning afresh starts them again."
+
+test "a dancer's number can't pass the limit, and planning afresh starts them again" {
+  tab = open_trio_with(`"highest":3`, `"highest":1000000000`)
+  join_in_lane_g(tab)
+  expect tab.is_disabled("Hand out") and tab.is_visible(run_out)
+  tab.click("Plan afresh")
+  tab.click("Forget all editions")
+  wait(500ms)
+  expect not tab.is_visible(run_out)
+  hand_out(tab)
+  expect cards(tab) == ["1 A5", "2 C5", "3 E5", "4 G5"].map(card => "No. {card} Edition 1")
+}
+
+test "the last number is handed out" {
+  tab = open_trio_with(`"highest":3`, `"highest":999999999`)
+  join_in_lane_g(tab)
+  expect not tab.is_visible(run_out)
+  hand_out(tab)
+  expect cards(tab).last() == "No. 1000000000 G5 Edition 2"
+  expect upkeep(tab) == "No cards to reprint."
+}
+
+test "an edition's number can't pass the limit" {
+  tab = open_trio_with(`"number":1,"highest"`, `"number":1000000000,"highest"`)
+  use_tool(tab, "Move", "Formation 2", "E3 F3")
+  expect tab.is_disabled("Hand out") and tab.is_visible(run_out)
+}
