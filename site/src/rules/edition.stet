@@ -6,6 +6,10 @@ import ./plan { skipping }
 import ./roll { is_same_card }
 import ./show { Show }
 
+// The highest number that a dancer or an edition can have. A damaged file's mustn't overflow as
+// it's counted on from.
+pub const max_number = 1_000_000_000
+
 // A handed-out card's number, and the edition in which it last changed.
 pub data Stamp { number: Int, edition: Int }
 
@@ -24,6 +28,8 @@ pub type Edition {
   pub readonly draft: Show? = none,
 }
   claim is_sound(@number, @highest, @show, @formation_ids, @stamps)
+  // It can always be saved.
+  claim 1 <= @number <= max_number and 1 <= @highest <= max_number
   claim if @draft is some(draft) { has_whole_cards(draft) }
 
 pub fn has_whole_cards(show: Show) -> Bool {
@@ -55,6 +61,7 @@ pub fn Edition.checked(
   formation_ids: [Int],
   stamps: [Stamp],
 ) -> Edition? {
+  proved require 1 <= number <= max_number and 1 <= highest <= max_number
   claim (result is not none) == is_sound(number, highest, show, formation_ids, stamps)
   claim if result is some(edition) {
     edition.number == number

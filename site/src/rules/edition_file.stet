@@ -1,15 +1,14 @@
 // How an edition is saved. It's read back through the same checks that any plan has to pass.
 import json { Json }
 import ./change { Beats }
-import ./edition { Edition, Stamp, has_whole_cards }
+import ./edition { Edition, Stamp, has_whole_cards, max_number }
 import ./grid { Cell }
 import ./picture { Picture }
 import ./plan { Plan, Route }
 import ./rhythm { Rhythm, Steps }
 import ./show { Show }
 
-// No parade gets near this, and a damaged file's number mustn't overflow as it's counted on from.
-type Serial = Int where 1 <= it <= 1_000_000_000
+type Serial = Int where 1 <= it <= max_number
 
 pub data SavedEdition is Json {
   number: Serial,
