@@ -46,6 +46,7 @@ Once cards have been handed out:
 - **Numbers.** A dancer who starts in the same cell and costume keeps their number. The others of each costume, from the front left, take its leftover numbers, lowest first. Any more get new numbers, above all that were ever handed out. Numbers still left over are withdrawn.
 - **Marks.** A card is a "Draft", to be reprinted, if its dancer is new, or its start or its moves differ from the latest edition, beat for beat. Any other is marked with the edition in which it last changed. Until every change is accepted, all cards are drafts, and the page says that it can't tell what to reprint.
 - *Hand out* is enabled when there are cards, every change is accepted, and there's no edition yet or something to reprint or withdraw. *Plan afresh* asks first. Undo takes back either.
+- Dancers' and editions' numbers go up to 1,000,000,000. Where either would pass that, *Hand out* is disabled, and the page says that the numbers have run out and that planning afresh starts them again.
 - A file with a damaged or unsafe edition is refused. Older saves and files open with no edition.
 
 When a dancer drops out:

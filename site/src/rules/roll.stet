@@ -2,7 +2,7 @@
 import ./card
 import ./change { Change, arrives }
 import ./costume { Costume }
-import ./edition { Edition, Stamp }
+import ./edition { Edition, Stamp, max_number }
 import ./numbering
 import ./parade { Parade }
 import ./rhythm { Rhythm }
@@ -181,6 +181,20 @@ pub fn upkeep(parade: Parade, show: Show) -> Upkeep? {
 }
 
 pub fn can_hand_out(parade: Parade, show: Show) -> Bool {
+  has_numbers_left(parade, show) and has_news(parade, show)
+}
+
+// Whether it's only the limit on numbers that stops the cards from being handed out.
+pub fn is_out_of_numbers(parade: Parade, show: Show) -> Bool {
+  not has_numbers_left(parade, show) and has_news(parade, show)
+}
+
+fn has_numbers_left(parade: Parade, show: Show) -> Bool {
+  parade.edition?.number != max_number
+    and numbering.numbers(show, parade.edition).all(number => number <= max_number)
+}
+
+fn has_news(parade: Parade, show: Show) -> Bool {
   if show.cast.is_empty() or not is_whole(parade, show) { return false }
   due = upkeep(parade, show) else return true
   not due.reprints.is_empty() or not due.withdrawn.is_empty()

@@ -9,6 +9,7 @@ pub live edition_number = studio.parade.edition?.number
 pub live entries = roll.entries(studio.parade, planning.show)
 pub live upkeep = roll.upkeep(studio.parade, planning.show)
 pub live can_hand_out = roll.can_hand_out(studio.parade, planning.show)
+pub live is_out_of_numbers = roll.is_out_of_numbers(studio.parade, planning.show)
 pub live can_drop_out = dropout.is_allowed(studio.parade, planning.show)
 
 pub fn hand_out() {

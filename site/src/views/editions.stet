@@ -10,6 +10,9 @@ pub view EditionBar() {
       if handouts.upkeep is some(due) {
         <p>{with_numbers(reprint_count(due.reprints), due.reprints)}</p>
         if not due.withdrawn.is_empty() { <p>{with_numbers("Withdrawn", due.withdrawn)}</p> }
+        if handouts.is_out_of_numbers {
+          <p data-tone="late">"The numbers have run out. Planning afresh starts them again."</p>
+        }
       } else if handouts.edition_number is not none {
         <p>{too_soon}</p>
         <p class="hint">"Every change has to be accepted first."</p>
