@@ -4,10 +4,10 @@ import ./edition { Edition, Stamp }
 import ./grid { Cell }
 import ./numbering
 import ./parade { Formation, Parade }
-import ./plan { is_cut_from }
+import ./plan { Plan, Route, is_cut_from, skipping }
 import ./rehearsal
 import ./roll
-import ./show { Show }
+import ./show { Show, is_without }
 
 pub fn is_allowed(parade: Parade, show: Show) -> Bool {
   roll.is_whole(parade, show) and show.cast.size > 1
@@ -27,7 +27,7 @@ pub fn without(parade: Parade, show: Show, dancer: Size) -> Parade {
   claim (result.edition is none) == (parade.edition is none)
   claim if parade.edition is some(latest) and result.edition is some(after) {
     is_left_by(after, latest, numbering.numbers(show, parade.edition)[dancer])
-      and records(after, show.without(dancer), parade)
+      and after.records(show.without(dancer), result)
   }
 
   formations = List.filled_by(parade.formations.size, index => Formation {
@@ -58,18 +58,12 @@ spec fn is_left_by(after: Edition, before: Edition, gone: Int) -> Bool {
     and after.has_only_cards_of(before)
 }
 
-spec fn records(edition: Edition, show: Show, parade: Parade) -> Bool {
-  if edition.draft is some(draft) { return draft == show }
-  edition.show == show
-    and edition.formation_ids == parade.formations[1..].map(formation => formation.id)
-}
-
 // The show becomes the edition, unless that would pass off a draft as a card that someone holds.
 // Then it's kept beside the cards, since planning it again might give the others different steps.
 fn edition_without(parade: Parade, show: Show, dancer: Size, latest: Edition) -> Edition {
   require is_allowed(parade, show) and dancer < show.cast.size
   claim is_left_by(result, latest, numbering.numbers(show, parade.edition)[dancer])
-  claim records(result, show.without(dancer), parade)
+  claim result.records(show.without(dancer), parade)
 
   var numbers = numbering.numbers(show, parade.edition)
   number = numbers.remove(dancer)
@@ -126,14 +120,40 @@ pub proof fn changes_nobody_else(parade: Parade, answers: Answers, dancer: Size,
 
   require is_allowed(parade, before) and dancer < before.cast.size and parade.edition is not none
 
-  spec smaller = without(parade, before, dancer)
-  spec after = rehearsal.playable_show(smaller, later)
-  claim roll.is_whole(smaller, after)
-  claim every index, change in after.changes {
-    every route in change.plan.routes {
-      any other, whole in before.changes[index].plan.routes {
-        other != dancer and is_cut_from(route, whole)
+  claim if without(parade, before, dancer) returns smaller {
+    keeps_the_others(rehearsal.playable_show(smaller, later), before, dancer)
+  }
+
+  if without(parade, before, dancer) returns smaller
+      and smaller.edition is some(edition)
+      and before.without(dancer) returns rest {
+    prove every index, change in rest.changes { rehearsal.fits_at(change, smaller, index) } by {
+      prove is_without(change, before.changes[index], dancer)
+      prove before.changes[index].is_accepted()
+      prove change.plan.from == smaller.formations[index].picture
+      prove change.plan.to == smaller.formations[index + 1].picture
+    }
+
+    rehearsal.dances_what_was_recorded(smaller, edition, rest, later)
+    prove every index, change in rest.changes {
+      every kept, route in change.plan.routes {
+        is_anothers(route, before.changes[index].plan, dancer)
       }
+    } by {
+      prove is_cut_from(route, before.changes[index].plan.routes[skipping(dancer, kept)])
     }
   }
+}
+
+spec fn keeps_the_others(after: Show, before: Show, gone: Size) -> Bool {
+  after.changes.size == before.changes.size and every index, change in after.changes {
+    change.is_accepted()
+      and change.allowed == before.changes[index].allowed
+      and change.rhythm == before.changes[index].rhythm
+      and every route in change.plan.routes { is_anothers(route, before.changes[index].plan, gone) }
+  }
+}
+
+spec fn is_anothers(route: Route, before: Plan, gone: Size) -> Bool {
+  any other, whole in before.routes { other != gone and is_cut_from(route, whole) }
 }

@@ -1,7 +1,7 @@
 // An edition is the cards as they were last handed out.
 import ./card
 import ./edition_file { SavedEdition }
-import ./parade { max_formations }
+import ./parade { Parade, max_formations }
 import ./plan { skipping }
 import ./roll { is_same_card }
 import ./show { Show }
@@ -91,6 +91,12 @@ pub fn Edition.with_draft(take self, take draft: Show) -> Edition {
 }
 
 pub fn Edition.has_formation(self, id: Int) -> Bool { @opening_id == id or @formation_ids.has(id) }
+
+// It has this show as its draft, or else as the cards for these very formations.
+pub spec fn Edition.records(self, show: Show, parade: Parade) -> Bool {
+  if @draft is some(draft) { return draft == show }
+  @show == show and @formation_ids == parade.formations[1..].map(formation => formation.id)
+}
 
 // A retired number is on no card, and is too low to be given as a new one.
 pub spec fn Edition.has_retired(self, number: Int) -> Bool {

@@ -514,3 +514,41 @@ pub proof fn handing_out_changes_no_route(
 
   keeps_what_was_handed_out(after, roll.next_edition(parade, show), index, index, later)
 }
+
+// Whether the change joins the parade's two pictures at that index, within its beats and rhythm.
+pub spec fn fits_at(change: Change, parade: Parade, index: Size) -> Bool {
+  index + 1 < parade.formations.size
+    and joins(change.plan, parade, index)
+    and change.allowed == parade.formations[index + 1].beats
+    and change.rhythm == parade.rhythm
+    and change.is_accepted()
+}
+
+// A show that the edition records is the one that's danced, whatever the planner says.
+pub proof fn dances_what_was_recorded(
+  parade: Parade,
+  edition: Edition,
+  show: Show,
+  answers: Answers,
+) {
+  require parade.edition == edition and edition.records(show, parade)
+  require show.changes.size + 1 == parade.formations.size
+  require every index, change in show.changes { fits_at(change, parade, index) }
+
+  spec danced = playable_show(parade, answers)
+  claim roll.is_whole(parade, danced)
+  claim every index, change in danced.changes {
+    every route in change.plan.routes { show.changes[index].plan.routes.has(route) }
+  }
+
+  prove every index, change in show.changes {
+    answer_at(parade, index, answers) == some(some(change.plan))
+  } by {
+    if edition.draft is none {
+      keeps_what_was_handed_out(parade, edition, index, index, answers)
+    }
+  }
+
+  prove danced.changes.size == show.changes.size
+  prove every change in danced.changes { change.is_accepted() }
+}
