@@ -82,7 +82,7 @@ The brief and the tickets left these open, so they're decisions:
 - A double click on *Drop out* counts as one press, since the next card slides under the pointer. So does one on any button that its first press takes away, such as a notice's.
 - A saved parade that can't be read stays as it is, with no download. The page says so and opens another, and the next edit moves the unreadable text to the storage key "parade.unread".
 - With a mirror on, tapping a dancer away clears the mirrored cell too, whatever its costume, as the eraser does.
-- Undo lasts until the page is left or reloaded, or another tab edits the parade.
+- Undo goes back 200 edits, and opening another parade counts as one. It lasts until the page is left or reloaded, or another tab edits the parade.
 - "Needs 14" is for the shortest plan that was found, and the report says so. Giving it those beats always gets it accepted. With an edition, it's the shortest of a fresh plan and, if both formations are untouched, the handed-out one and the one that a dropout left. A way round the standing routes is only looked for within the beats that a change has, so fewer may turn out to do.
 - If nothing else fits, that way round is looked for with each smaller number of beats too, and the change is danced to the first that's found, from the least.
 - In a very crowded section, such as one with no empty cell, the planner may give up after several seconds. The change then says "No route found", and that there may be one. Nothing on the page says that there's no way through.

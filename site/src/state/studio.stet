@@ -17,7 +17,9 @@ import ../rules/show { Show }
 // Undo goes back to the formation that was changed, so that what it did can be seen.
 data Version { parade: Parade, selected_id: Int }
 
-var history = undo.History<Version>.new(max_steps: 200)
+pub const max_undo_steps = 200
+
+var history = undo.History<Version>.new(max_steps: max_undo_steps)
 var selected_id = 0
 
 // Earlier versions of the page saved the parade here. It stands in until the next edit.

@@ -52,7 +52,9 @@ fn open(parade: Parade, news: Str) {
   }
 
   studio.replace_parade(parade)
-  toasts.show("{news} Undo brings back the last one, until you leave or reload.")
+  toasts.show(
+    "{news} Undo brings back the last one. It goes back {studio.max_undo_steps} edits at most, and not after you leave or reload."
+  )
 }
 
 action open_file(file: File) {

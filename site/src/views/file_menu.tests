@@ -38,6 +38,21 @@ test "opening another parade can be undone" {
   expect tab.is_visible("1 dancer")
 }
 
+test "Undo goes back 200 edits, and the notice promises no more" {
+  set_time_limit(180s)
+  tab = open_parade(["Y"])
+  pick(tab, "New blank parade")
+  tab.click("Replace")
+  expect tab.is_visible(
+    "Started a blank parade. Undo brings back the last one. It goes back 200 edits at most, and not after you leave or reload."
+  )
+
+  (later_edits, dancers) = each((199, "1 dancer"), (200, "0 dancers"))
+  for _ in 0..later_edits { tab.press_in("Formation grid", "enter") }
+  for _ in 0..200 { tab.press("ctrl+z") }
+  expect tab.is_visible(dancers) and tab.is_disabled("Undo")
+}
+
 test "one press in the File menu doesn't lose the director's parade" {
   tab = open_parade(["Y"])
   pick(tab, "Open the sample")
