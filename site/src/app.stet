@@ -1,4 +1,3 @@
-import browser
 import widgets/dialog
 import widgets/tabs
 import widgets/toasts
@@ -26,7 +25,7 @@ claim before studio.replace_parade(_) {
 claim before studio.forget_editions() { dialog.confirm returned true }
 
 view Page() {
-  <div class="app dark" on.mount={double_presses.guard(element)} on.keydown={commands.press(event)}>
+  <div class="app dark" on.mount={double_presses.guard()} on.keydown={commands.press(event)}>
     <Masthead/>
     <main>
       <tabs.Panel id="screens" class="screen">

@@ -17,12 +17,13 @@ var is_dropping = false
 
 var recent_tap: (F64, F64)? = none
 
-pub fn guard(page: HTMLElement) {
-  page.on_pointerdown(event => hear_press(event), capture: true)
-  page.on_mousedown(event => hear_count(event), capture: true)
+// It listens at the window, since a menu may close before anything in the page hears the press.
+pub fn guard() {
+  window.on_pointerdown(event => hear_press(event), capture: true)
+  window.on_mousedown(event => hear_count(event), capture: true)
 
   // A click that's made with the keys has no count.
-  page.on_click(event => if @is_dropping and event.detail > 0 { drop(event) }, capture: true)
+  window.on_click(event => if @is_dropping and event.detail > 0 { drop(event) }, capture: true)
 }
 
 fn hear_press(event: browser.PointerEvent) {

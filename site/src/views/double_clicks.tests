@@ -71,6 +71,7 @@ fn ways_to_close() -> List<List<Text>> {
     ["Parade file", "Open the sample"],
     ["Parade file", "Download this parade"],
     ["Parade file", "Parade file"],
+    ["Parade file", "Add formation"],
     ["Arrange as…", role(:menuitem, Shape.all[0].label)],
     ["Arrange as…", role(:menuitem, Shape.all[Shape.all.size - 1].label)],
     ["Arrange as…", css(".floating-backdrop")],
