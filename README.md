@@ -39,15 +39,15 @@ Once cards have been handed out:
 
 - If just the listed cards are reprinted, and everyone else dances the card they hold, they dance exactly the show on the stage.
 - Handing out changes nobody's steps, and a change that would be accepted with no edition is still accepted.
-- **Routes.** A route of the latest edition stands, in the change into the same formation, while both its ends hold its costume. The other dancers get short routes around those, within the change's beats. If the standing routes fit, none changes when nobody needs a new route, or when just one dancer does and can get round them. Otherwise few dancers are disturbed, though the fewest isn't promised.
+- **Routes.** A route of the latest edition stands, in the change into the same formation, while both its ends hold its costume. The other dancers get short routes around those, within the change's beats. If the standing routes fit, none changes when nobody needs a new route, or when just one dancer does and can get round them. Otherwise the planner tries to disturb few dancers. Neither the fewest nor the shortest plan is promised, and there's no cap on the cards that an edit costs.
 - If a formation that was added since the latest edition has the position in the running order that a deleted one had, it counts as that one, repainted.
 - Keeping routes comes before finishing early, but never before fitting. A late change asks for no more beats than it would with no edition, and those beats get it accepted.
-- Routes depend only on the parade and its latest edition, so moving a dancer back brings back the old cards.
+- Routes depend only on the parade and its latest edition, with any show that a dropout has left. So moving a dancer back brings back the old cards.
 - **Numbers.** A dancer who starts in the same cell and costume keeps their number. The others of each costume, from the front left, take its leftover numbers, lowest first. Any more get new numbers, above all that were ever handed out. Numbers still left over are withdrawn.
 - **Marks.** A card is a "Draft", to be reprinted, if its dancer is new, or its start or its moves differ from the latest edition, beat for beat. Any other is marked with the edition in which it last changed. Until every change is accepted, all cards are drafts, and the page says that it can't tell what to reprint.
 - *Hand out* is enabled when there are cards, every change is accepted, and there's no edition yet or something to reprint or withdraw. *Plan afresh* asks first. Undo takes back either.
 - Dancers' and editions' numbers go up to 1,000,000,000. Where either would pass that, *Hand out* is disabled, and the page says that the numbers have run out and that planning afresh starts them again.
-- A file with a damaged or unsafe edition is refused. Older saves and files open with no edition.
+- A file with a damaged or unsafe edition is refused. Saves and files from before there were editions open with none.
 
 When a dancer drops out:
 
@@ -71,13 +71,13 @@ The brief and the tickets left these open, so they're decisions:
 - A change that needs more time is played running over, at the set pace.
 - The show stops before a change that has no plan, and the cards stop before the first that isn't accepted. Both say so.
 - No cards are shown while the change that they'd stop at is still being planned, as it may be just after a reload. A show that reaches that change ends there, and says that it's being planned.
-- A long card goes on to another sheet, so each of its changes has the dancer's number and the card's mark.
+- Cards are laid out for A4. A long card goes on to another sheet, so each of its changes has the dancer's number and the card's mark. On smaller paper, a very long change may be cut in two.
 - Beats are compared within each change, as a card numbers them. So moving beats from one change to another reprints every card.
 - A formation stays the same one when it's renamed, repainted or moved. A deleted one's position is the one that it had in the latest edition. An edition from an older version doesn't name its first formation, so that counts as added if it's moved to such a position.
 - An added formation has 16 beats, even if it's a copy of one that has others. To replace that one and keep its cards, give it the same beats.
 - With just one formation there are no cards, so the page can't tell what to reprint. With no dancers, every number is withdrawn, and there's nothing to hand out.
 - "New in edition 2" prints the cards that are marked so, and not those that have become drafts since.
-- A newcomer who drops out before their card is handed out doesn't use up its number.
+- A newcomer who drops out before their card is handed out doesn't use up its number, so later newcomers each move down one.
 - If the holder of an edition's last card drops out, leaving only newcomers, the edition stays with no cards, so that its numbers aren't given again.
 - A double click on *Drop out* counts as one press, since the next card slides under the pointer. So does one on any button that its first press takes away, such as a notice's.
 - A saved parade that can't be read stays as it is, with no download. The page says so and opens another, and the next edit moves the unreadable text to the storage key "parade.unread".
@@ -85,7 +85,8 @@ The brief and the tickets left these open, so they're decisions:
 - Undo goes back 200 edits, and opening another parade counts as one. It lasts until the page is left or reloaded, or another tab edits the parade.
 - "Needs 14" is for the shortest plan that was found, and the report says so. Giving it those beats always gets it accepted. With an edition, it's the shortest of a fresh plan and, if both formations are untouched, the handed-out one and the one that a dropout left. A way round the standing routes is only looked for within the beats that a change has, so fewer may turn out to do.
 - If nothing else fits, that way round is looked for with each smaller number of beats too, and the change is danced to the first that's found, from the least.
-- In a very crowded section, such as one with no empty cell, the planner may give up after several seconds. The change then says "No route found", and that there may be one. Nothing on the page says that there's no way through.
+- In a very crowded section, such as one with no empty cell, the planner may give up, which can take half a minute. The change then says "No route found", and that there may be one. Nothing on the page says that there's no way through.
+- Once such a section has been handed out, giving up takes up to 5 seconds more for each of the change's beats, since each smaller number is tried. That's about 40 seconds in all with 16 beats, and may be over ten minutes with 128. The page can be used meanwhile.
 - There's no "try longer". The same two formations always get the same answer, or with an edition, the same parade does.
 
 ## What's proved
@@ -103,6 +104,7 @@ For every plan, at every pace and march:
 For every parade, however far the planner has got:
 
 - **The verdicts.** A change is called mismatched just when some costume's counts differ, and its report has each such costume once, with the counts before and after. It says "no route found" only if the planner gave up, and "planning" only until it has answered. (`rehearsal.stet`, `headcount.stet`)
+- **More beats.** With all else the same, an accepted change that's given more beats is accepted once the planner has answered, whatever it finds or misses with each number of them. (`rehearsal.stet`)
 - **The cast** is exactly the dancers of the first formation, each once. With no edition they're numbered by costume and then from the front left. They keep their costumes, and each begins a change at the spot on the avenue where they ended the last. (`show.stet`)
 - **The show.** Each change joins its own two formations, with the later one's beats and the parade's rhythm. The show stops early only at a change that has no plan, and putting it together never panics. (`answers.stet`, `rehearsal.stet`)
 - **What's played and printed.** A change is played just if it and all before it have plans, and it's on the cards just if they all fit. It's played in the beats that it has, or if it's late, in those that it asks for. (`rehearsal.stet`)
@@ -111,8 +113,8 @@ For every parade, however far the planner has got:
 
 For every edition:
 
-- **It's sound,** whether it was just handed out or read from a file. Its changes are safe and accepted, and no two of its cards have one number. (`edition.stet`)
-- **Handing out** records the show that's on the stage, with its numbers. Each change then has the very same routes, whatever the planner says, for as long as its two formations are untouched and it fits. (`roll.stet`, `rehearsal.stet`)
+- **It's sound,** whether it was just handed out or read from a file. Its changes are safe and accepted, no two of its cards have one number, and no number is over the limit. That *Hand out* stays enabled up to the limit is only tested. (`edition.stet`)
+- **Handing out** records the show that's on the stage, with its numbers. Each change then has the very same routes, whatever the planner says, for as long as its two formations are untouched and it fits, unless a dropout has left it others. (`roll.stet`, `rehearsal.stet`)
 - **Having one costs no beats.** Once the planner has answered, a change that would be accepted with no edition is still accepted. A late one asks for no more beats than it would with none, and those beats get it accepted. (`rehearsal.stet`)
 - **Numbers.** No two dancers have one number. Whoever starts in the same cell and costume keeps theirs. Anyone else gets a leftover number of their own costume, or a number higher than all that were ever handed out. Which they get is only tested. (`numbering.stet`, `roll.stet`)
 - **What to reprint.** Every dancer is listed once, by number. Once every change is accepted, a card is a draft, and is listed for reprinting, just if the edition has no card with its number, start and moves. Until then all are drafts. A card of the edition is withdrawn just if nobody has its number. (`roll.stet`)
@@ -121,10 +123,9 @@ For every edition:
 For every dropout:
 
 - **Who goes.** Each formation loses the one cell that's on the dancer's card, which holds their costume. Every other cell keeps its costume, the names and beats stay, and no edition is made or forgotten. (`dropout.stet`)
+- **Everyone else.** With an edition, every change is still accepted, with the same beats and rhythm, and each route in it is one that another dancer had just before, step for step, whatever the planner says later. That they keep their numbers, so that no card joins the list, is only tested. (`dropout.stet`, `rehearsal.stet`)
 - **Their number,** if it was ever handed out, is retired. Nobody is given a retired number, whatever is painted. It stays retired through any hand-out or dropout, though not through Undo or *Plan afresh*. (`dropout.stet`, `numbering.stet`, `roll.stet`)
 - **No reprint is hidden.** The edition keeps its number, and each card in it was there before, with the same number, mark, start and moves. That it keeps all the others' cards is only tested. (`dropout.stet`, `edition.stet`)
-
-It isn't proved that after a dropout the other dancers keep their own places and steps, or that the changes still fit. With no edition, or while someone else's card is a draft, they sometimes don't: see REVIEWS.md.
 
 It's also proved that *Move* keeps the counts (`stroke.stet`), and the compiler checks that the planner reads no clock and uses no unseeded random numbers.
 
@@ -143,8 +144,10 @@ The proofs are about what the page works out. They rule out a panic only in judg
 - That the planner finds a plan. Every claim would hold of one that always gave up. It's tried on up to 140 scattered dancers, and on solid bands of up to 104 that trade places.
 - That a change asks for the fewest beats, and keeps the walks short. The matching's longest walk is compared with a plain model's for up to 273 dancers, and its other walks with every possible matching for up to six in each costume. A hundred scattered crowds in one costume are planned in just that many steps.
 - That standing routes are kept once a formation has been touched. One dancer's way round them is compared with a plain model's, among up to 100 dancers. A hundred touch-ups of the sample each disturb at most 3 dancers in a change, and 24 in solid crowds of 104 at most 10.
-- That an edition reads back from its file, and which edition a card's mark names. A small crowded parade is edited and handed out at random, and the list is compared with the cards that its dancers would hold.
-- That a dropout leaves nothing to reprint or withdraw, unless someone else's card is a draft. Dancers drop out of that small parade between its random edits, and its list is compared in the same way.
+- That an edition reads back from its file, with any show that a dropout has left, and which edition a card's mark names. A small crowded parade is edited and handed out at random, and the list is compared with the cards that its dancers would hold.
+- That a dropout leaves nothing to reprint or withdraw, unless someone else's card is a draft. Dancers drop out of that small parade between its random edits, and its list is compared in the same way. In crowds with drafts and no beat to spare, six drop out in turn, and nobody else's card may change or join the list.
+- Which formation an added one counts as. Two parades get the same random edits, and have to give the same cards though one has its formations replaced by their copies.
+- That a double click or tap is one press. Sixteen ways to close or delete something are each compared with a single press, in three windows.
 - That the page keeps planning until every change has an answer.
 - That a reprinted card matches when there's no edition. A crowded parade's 24 cards are compared after a reload, in a fresh browser from the downloaded file, and after many edits have been undone. They're also compared with a recording in site/src/views/handed_out, and the routes of eight more changes are pinned in site/src/planner/search.tests. A change to the planner that alters only other routes would pass.
 - Painting, the ready-made shapes, undo, saving and files.
@@ -159,7 +162,7 @@ No test listens to the drums. Where a printout breaks between sheets, and what's
 |-|-|
 | rules/ | Plain types and functions, with the claims |
 | planner/ | Matches dancers to places, and then has those who collide choose again until nobody does. `mending.stet` does that around an edition's routes |
-| state/ | The open parade, the stroke in progress, the planning, the handouts and the player |
+| state/ | The open parade, the stroke in progress, the planning, the handouts, the player and double clicks |
 | views/ | The stage, the panels and the cards |
 
 It uses Stet's look, icons, tabs, menus, dialog, toasts, tooltips, shortcuts, uploads, sortable and undo. It leaves out extra/data_table, since a card is a strip of beats to print and nothing here is a table, and extra/zoomable, since a drag on the stage has to paint and not pan.
