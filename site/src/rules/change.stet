@@ -95,7 +95,7 @@ pub proof fn needs_time_for_every_walk(change: Change, dancer: Size) {
   goes_a_cell_a_step(route, change.plan.steps, change.plan.steps)
 }
 
-pub proof fn goes_a_cell_a_step(route: Route, steps: Size, done: Size) {
+proof fn goes_a_cell_a_step(route: Route, steps: Size, done: Size) {
   require walks(route, steps) and done <= steps
   claim route.cells[0].distance(route.cells[done]) <= done
 

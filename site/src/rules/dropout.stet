@@ -4,7 +4,7 @@ import ./edition { Edition, Stamp }
 import ./grid { Cell }
 import ./numbering
 import ./parade { Formation, Parade }
-import ./plan { Plan, Route, is_cut_from, skipping }
+import ./plan { Plan, Route, is_cut_from }
 import ./rehearsal
 import ./roll
 import ./show { Show, is_without }
@@ -129,7 +129,6 @@ pub proof fn changes_nobody_else(parade: Parade, answers: Answers, dancer: Size,
       and before.without(dancer) returns rest {
     prove every index, change in rest.changes { rehearsal.fits_at(change, smaller, index) } by {
       prove is_without(change, before.changes[index], dancer)
-      prove before.changes[index].is_accepted()
       prove change.plan.from == smaller.formations[index].picture
       prove change.plan.to == smaller.formations[index + 1].picture
     }
@@ -139,8 +138,6 @@ pub proof fn changes_nobody_else(parade: Parade, answers: Answers, dancer: Size,
       every kept, route in change.plan.routes {
         is_anothers(route, before.changes[index].plan, dancer)
       }
-    } by {
-      prove is_cut_from(route, before.changes[index].plan.routes[skipping(dancer, kept)])
     }
   }
 }

@@ -1,7 +1,7 @@
 // Judges each change of a parade, and joins up as many as can be played.
 import ./answers { Answers, Link, Repair }
 import ./card
-import ./change { Beats, Change, goes_a_cell_a_step, max_beats }
+import ./change { Beats, Change, max_beats }
 import ./costume { Costume }
 import ./edition { Edition }
 import ./headcount { Mismatch, is_exact_report }
@@ -439,18 +439,14 @@ proof fn plans_are_in_reach(plan: Plan, steps: Steps) {
   require plan.steps <= steps
   claim is_in_reach(Link { from: plan.from, to: plan.to }, steps)
 
-  prove every route in plan.routes { route.start().cell.distance(route.end().cell) <= steps } by {
-    goes_a_cell_a_step(route, plan.steps, plan.steps)
-  }
+  prove every route in plan.routes { route.start().cell.distance(route.end().cell) <= steps }
 
   prove every start in plan.from.places() {
     any goal in plan.to.places() {
       goal.costume == start.costume and start.cell.distance(goal.cell) <= steps
     }
   } by {
-    prove plan.from.at(start.cell) == start.costume
     prove any route in plan.routes { route.start() == start }
-    prove every route in plan.routes { plan.to.places().has(route.end()) }
   }
 }
 
