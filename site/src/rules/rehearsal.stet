@@ -508,6 +508,8 @@ pub proof fn handing_out_changes_no_route(
 
   claim answer_at(after, index, later) == some(some(show.changes[index].plan))
 
+  prove draft_at(after, index) is none
+  prove fits_at(show.changes[index], after, index)
   keeps_what_was_handed_out(after, roll.next_edition(parade, show), index, index, later)
 }
 
