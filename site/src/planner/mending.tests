@@ -2,23 +2,11 @@ import random
 import ../rules/answers { Link }
 import ../rules/costume { Costume }
 import ../rules/grid
-import ../rules/helpers { drawn, placed, route }
+import ../rules/helpers as rule_helpers { drawn, placed, route }
 import ../rules/picture { Picture }
 import ../rules/sample
 import ../rules/standing
-import ./search { bands, packed, planned, scattered }
-
-// Runs a whole mending. Returns none if it gets stuck.
-pub fn mended(repair: Repair) -> Plan? {
-  var mending = try Mending.begin(repair)
-  loop {
-    match mending.advance() {
-      :searching => {}
-      :found(plan) => return plan
-      :stuck => return none
-    }
-  }
-}
+import ./helpers { bands, mended, packed, planned, scattered }
 
 fn repair_of(handed_out: Plan, from: Picture, to: Picture, room: Int) -> Repair {
   link = Link { from, to }

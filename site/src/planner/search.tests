@@ -1,27 +1,10 @@
 import codec
 import random
 import sha256
-import ../rules/costume { Costume }
 import ../rules/grid
-import ../rules/helpers { drawn, placed }
+import ../rules/helpers as rule_helpers { drawn, placed }
+import ./helpers { bands, find_plan, packed, planned, run_to_the_end, scattered }
 import ./matching { fewest_steps, least_effort }
-
-// Runs a whole search. Returns none if it gets stuck.
-fn find_plan(from: Picture, to: Picture) -> Plan? { run_to_the_end(Search(from, to)) }
-
-fn run_to_the_end(take search: Search) -> Plan? {
-  loop {
-    match search.advance() {
-      :searching => {}
-      :found(plan) => return plan
-      :stuck => return none
-    }
-  }
-}
-
-pub fn planned(from: Picture, to: Picture) -> Plan {
-  find_plan(from, to) else panic("the search got stuck")
-}
 
 fn labels(from: Str, to: Str) -> List<Text> {
   planned(drawn(from), drawn(to)).routes
@@ -49,27 +32,6 @@ test "two neighbors in a corner trade places by going round each other" {
 
 test "a dancer who is walled in gets out" {
   expect planned(drawn("YYY/YGY/YYY"), drawn("YYY...G/Y.Y/YYY")).steps <= 7
-}
-
-// Fills the section from the back, a rank at a time.
-pub fn packed(costumes: [Costume]) -> Picture {
-  var picture = Picture.empty()
-  for i, costume in costumes {
-    picture.paint(Cell { x: i / grid.width, y: i % grid.width }, costume)
-  }
-
-  picture
-}
-
-pub fn bands(dancers: Int, costumes: Int) -> List<Costume> {
-  List.filled_by(dancers, i => Costume.all[i * costumes / dancers])
-}
-
-pub fn scattered(dancers: Int, costumes: Int, seed: u16) -> (Picture, Picture) {
-  var rng = random.new(seed), from = packed(bands(dancers, costumes)), to = copy from
-  rng.shuffle(edit from.cells)
-  rng.shuffle(edit to.cells)
-  (from, to)
 }
 
 type Throng = Int where 0 <= it <= 140

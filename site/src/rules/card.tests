@@ -1,4 +1,4 @@
-import ./show { show_of }
+import ./helpers { show_of }
 
 fn signs(pictures: [Str], dancer: Size) -> Text {
   moves(show_of(pictures).changes[0], dancer).map(move => move.sign).join("")

@@ -1,4 +1,4 @@
-import ../planner/search { planned }
+import ../planner/helpers as planner_helpers { planned }
 import ./helpers { drawn }
 
 fn change_of(from: Str, to: Str, rhythm: Rhythm, allowed: Beats) -> Change {

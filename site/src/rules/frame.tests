@@ -1,4 +1,4 @@
-import ./show { show_of }
+import ./helpers { show_of }
 
 fn on_avenue(show: Show, time: F64) -> F64? {
   frame = try frame_at(show, time)

@@ -1,9 +1,17 @@
+// Pictures, shows and parades for the tests, and the steps that a director takes with them.
+import json
+import ../planner/helpers as planner_helpers { mended, planned }
+import ./answers { Answers, Link, Repair }
 import ./costume { Costume }
+import ./dropout
 import ./grid { Cell, Column, Lane }
 import ./parade { Formation, Parade }
 import ./picture { Picture }
-import ./plan { Route }
+import ./plan { Plan, Route }
+import ./rehearsal { Verdict }
 import ./rhythm { Rhythm }
+import ./roll { Upkeep }
+import ./show { Show }
 
 // Reads a picture whose lanes are separated by slashes, such as "Y.G/.B".
 pub fn drawn(lanes: Str) -> Picture {
@@ -38,4 +46,69 @@ pub fn parade_of(pictures: [Str]) -> Parade {
   })
 
   Parade { title: "Test", formations, rhythm: Rhythm { pace: 1, march_gap: 4 } }
+}
+
+// The same edition, under other pictures.
+pub fn redrawn(parade: Parade, pictures: [Str]) -> Parade {
+  Parade { ..parade_of(pictures), edition: parade.edition }
+}
+
+// Every change gets four beats, at a step a beat.
+pub fn show_of(pictures: [Str]) -> Show {
+  var show = Show(drawn(pictures[0]))
+  for i in 1..pictures.size {
+    show.extend(
+      planned(drawn(pictures[i - 1]), drawn(pictures[i])),
+      Rhythm { pace: 1, march_gap: 4 },
+      4,
+    )
+  }
+
+  show
+}
+
+// All that the page would ask of a planner that answers in this way.
+pub fn answers_from(parade: Parade, plan: fn(Link) -> Plan?, mend: fn(Repair) -> Plan?) -> Answers {
+  var answers = Answers()
+  while rehearsal.next_job(parade, answers) is some(job) {
+    match job {
+      :plan(link) => answers.record(link, plan(link))
+      :mend(repair) => answers.record_mended(repair, mend(repair))
+    }
+  }
+
+  answers
+}
+
+pub fn answers_for(parade: Parade) -> Answers {
+  answers_from(parade, link => planned(link.from, link.to), repair => mended(repair))
+}
+
+pub fn show_for(parade: Parade) -> Show { rehearsal.playable_show(parade, answers_for(parade)) }
+
+pub fn verdicts_for(parade: Parade) -> List<Verdict> {
+  rehearsal.verdicts(parade, answers_for(parade))
+}
+
+pub fn upkeep_for(parade: Parade) -> Upkeep? { roll.upkeep(parade, show_for(parade)) }
+
+pub fn reprints(parade: Parade) -> List<Int>? { upkeep_for(parade)?.reprints }
+
+pub fn marks(parade: Parade) -> List<Text> {
+  roll.entries(parade, show_for(parade))
+    .map(entry => "{entry.number} {entry.mark?.label() else "-"}")
+}
+
+pub fn handed_out(parade: Parade) -> Parade {
+  Parade { ..parade, edition: roll.next_edition(parade, show_for(parade)) }
+}
+
+// It also checks that what's left can be saved.
+pub fn dropped(parade: Parade, number: Int) -> Parade {
+  show = show_for(parade)
+  entry = roll.entries(parade, show).first_where(entry => entry.number == number)
+    else panic("nobody has that number")
+  after = dropout.without(parade, show, entry.dancer)
+  expect json.decode<Parade>(json.encode(after)) == after
+  after
 }

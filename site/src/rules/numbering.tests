@@ -2,7 +2,7 @@ import ./edition { Stamp }
 import ./helpers { placed }
 import ./picture { Picture, Place }
 import ./rhythm { Rhythm }
-import ../planner/search { planned }
+import ../planner/helpers as planner_helpers { planned }
 import ./grid
 
 // An edition in which everyone stands still, and has these numbers in the cast's order.

@@ -1,6 +1,5 @@
-import ./helpers { parade_of }
+import ./helpers { handed_out, parade_of }
 import ./picture { Place }
-import ./roll { handed_out }
 
 test "a new formation copies the one before it, under an id of its own" {
   var parade = parade_of(["Y", ".Y", "..Y"])

@@ -1,24 +1,5 @@
-import ../planner/mending { mended }
-import ../planner/search { planned }
-import ./dropout { dropped }
-import ./helpers { parade_of }
-import ./roll { handed_out, redrawn }
-
-pub fn answers_for(parade: Parade) -> Answers {
-  answers_from(parade, link => planned(link.from, link.to), repair => mended(repair))
-}
-
-fn answers_from(parade: Parade, plan: fn(Link) -> Plan?, mend: fn(Repair) -> Plan?) -> Answers {
-  var answers = Answers()
-  while next_job(parade, answers) is some(job) {
-    match job {
-      :plan(link) => answers.record(link, plan(link))
-      :mend(repair) => answers.record_mended(repair, mend(repair))
-    }
-  }
-
-  answers
-}
+import ../planner/helpers as planner_helpers { mended }
+import ./helpers { answers_for, answers_from, dropped, handed_out, parade_of, redrawn }
 
 test "each change is judged by itself, and the show stops at a mismatch" {
   parade = parade_of(["Y", "...Y", ".......Y", "YY", ".YY"])

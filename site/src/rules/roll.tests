@@ -1,24 +1,9 @@
-import ./helpers { parade_of }
-import ./rehearsal { answers_for }
+import ./helpers { handed_out, marks, parade_of, redrawn, show_for, upkeep_for }
 import ./rhythm { Rhythm }
-
-pub fn show_for(parade: Parade) -> Show { rehearsal.playable_show(parade, answers_for(parade)) }
-
-pub fn handed_out(parade: Parade) -> Parade {
-  Parade { ..parade, edition: next_edition(parade, show_for(parade)) }
-}
-
-pub fn marks(parade: Parade) -> List<Text> {
-  entries(parade, show_for(parade)).map(entry => "{entry.number} {entry.mark?.label() else "-"}")
-}
-
-pub fn redrawn(parade: Parade, pictures: [Str]) -> Parade {
-  Parade { ..parade_of(pictures), edition: parade.edition }
-}
 
 test "a card is marked with the edition in which it last changed" {
   var parade = parade_of(["Y//Y", ".Y//.Y"])
-  expect marks(parade) == ["1 -", "2 -"] and upkeep(parade, show_for(parade)) is none
+  expect marks(parade) == ["1 -", "2 -"] and upkeep_for(parade) is none
   parade = handed_out(parade)
   expect marks(parade) == ["1 Edition 1", "2 Edition 1"]
   expect not can_hand_out(parade, show_for(parade))
@@ -62,7 +47,7 @@ test "another march counts just if it shows on the card" {
 
 test "a withdrawn number is never given again" {
   var parade = redrawn(handed_out(parade_of(["Y//Y", "Y//Y"])), ["Y", "Y"])
-  expect upkeep(parade, show_for(parade)) == Upkeep { reprints: [], withdrawn: [2] }
+  expect upkeep_for(parade) == Upkeep { reprints: [], withdrawn: [2] }
   parade = handed_out(redrawn(handed_out(parade), ["Y", ".Y"]))
   expect marks(redrawn(parade, ["Y//Y", ".Y//Y"])) == ["1 Edition 3", "3 Draft"]
 }
@@ -76,11 +61,11 @@ test "nothing can be told or handed out until there are changes, and all are acc
   }
 
   expect marks(parade) == ["1 Draft"]
-  expect upkeep(parade, show_for(parade)) is none and not can_hand_out(parade, show_for(parade))
+  expect upkeep_for(parade) is none and not can_hand_out(parade, show_for(parade))
 }
 
 test "with nobody left, every card is withdrawn, and there are none to hand out" {
   parade = redrawn(handed_out(parade_of(["Y", ".Y"])), ["", ""])
-  expect upkeep(parade, show_for(parade)) == Upkeep { reprints: [], withdrawn: [1] }
+  expect upkeep_for(parade) == Upkeep { reprints: [], withdrawn: [1] }
   expect not can_hand_out(parade, show_for(parade))
 }

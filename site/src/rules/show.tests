@@ -1,19 +1,4 @@
-import ../planner/search { planned }
-import ./helpers { drawn, route }
-
-// Every change gets four beats, at a step a beat.
-pub fn show_of(pictures: [Str]) -> Show {
-  var show = Show(drawn(pictures[0]))
-  for i in 1..pictures.size {
-    show.extend(
-      planned(drawn(pictures[i - 1]), drawn(pictures[i])),
-      Rhythm { pace: 1, march_gap: 4 },
-      4,
-    )
-  }
-
-  show
-}
+import ./helpers { drawn, route, show_of }
 
 test "dancers are numbered by costume, and then from the front left" {
   expect show_of(["GY/YY"]).cast.map(place => place.cell.label()) == ["A20", "B20", "B21", "A21"]

@@ -3,18 +3,16 @@ import random
 import ./answers { Answers }
 import ./card
 import ./costume { Costume }
-import ./dropout { dropped }
+import ./dropout
 import ./edition { Edition }
 import ./grid { Cell }
-import ./helpers { drawn, parade_of, placed }
+import ./helpers {
+  drawn, dropped, handed_out, parade_of, placed, reprints, show_for, upkeep_for, verdicts_for,
+}
 import ./parade { Parade }
 import ./picture { Picture, Place }
-import ./rehearsal { Verdict, answers_for }
-import ./roll { handed_out, show_for }
-
-fn verdicts(parade: Parade) -> List<Verdict> { rehearsal.verdicts(parade, answers_for(parade)) }
-
-fn reprints(parade: Parade) -> List<Int>? { roll.upkeep(parade, show_for(parade))?.reprints }
+import ./rehearsal
+import ./roll
 
 test "a handed-out parade needs no planner" {
   parade = handed_out(parade_of([".Y/G", "/..G/.Y", "..G//Y"]))
@@ -46,7 +44,7 @@ test "a late change asks for no more than its cards take, though the planner's p
   parade.formations[0].picture = placed("A21 D20", green: "B20")
   parade.formations[1].picture = placed("B20 C21", green: "D20")
   parade.formations[1].beats = 1
-  expect verdicts(parade) == [:late(6)]
+  expect verdicts_for(parade) == [:late(6)]
   parade.edition = json.decode<Edition>("""
     \{"number":1,"highest":3,"opening":["Y",".G","",".Y"],
     "changes":[\{"formation_id":2,"picture":["",".Y","Y",".G"],"beats":3,"rhythm":\{}}],"cards":[
@@ -55,9 +53,9 @@ test "a late change asks for no more than its cards take, though the planner's p
     \{"number":3,"edition":1,"start":"B20","routes":["RR"]}]}
     """)
 
-  expect verdicts(parade) == [:late(3)]
+  expect verdicts_for(parade) == [:late(3)]
   parade.formations[1].beats = 3
-  expect verdicts(parade) == [:accepted(3)] and reprints(parade) == []
+  expect verdicts_for(parade) == [:accepted(3)] and reprints(parade) == []
 }
 
 // Three walls of green make gold walk the length of the section four times.
@@ -68,15 +66,15 @@ test "a dancer goes round standing routes, however long that takes within the be
   parade.formations[1].beats = 128
   parade = handed_out(parade)
   parade.formations[1].picture = drawn("{walls}/Y")
-  expect verdicts(parade) == [:accepted(115)] and reprints(parade) == [1]
+  expect verdicts_for(parade) == [:accepted(115)] and reprints(parade) == [1]
   parade = handed_out(parade)
   expect json.decode<Parade>(json.encode(parade)) == parade
 
   // At this march, no number of beats would hold that walk.
   parade.rhythm.march_gap = 2
-  expect verdicts(parade) is [:accepted(_)]
+  expect verdicts_for(parade) is [:accepted(_)]
   parade.formations[1].beats = 1
-  expect verdicts(parade) == verdicts(Parade { ..parade, edition: none })
+  expect verdicts_for(parade) == verdicts_for(Parade { ..parade, edition: none })
 }
 
 // Where a dancer starts, and their signs for each beat of each change.
@@ -150,13 +148,13 @@ test "whatever is edited, the listed cards are just those that people don't hold
     apply(edit parade, kind, edit dice)
 
     // An edition never costs a change its acceptance, or makes it ask for more.
-    fresh = verdicts(Parade { ..parade, edition: none })
-    for index, verdict in verdicts(parade) {
+    fresh = verdicts_for(Parade { ..parade, edition: none })
+    for index, verdict in verdicts_for(parade) {
       if fresh[index] is :accepted(_) { expect verdict is :accepted(_) }
       :late(needed) = verdict else continue
       expect fresh[index] is :late(afresh) and needed <= afresh
       parade.formations[index + 1].beats = needed
-      expect verdicts(parade)[index] is :accepted(_)
+      expect verdicts_for(parade)[index] is :accepted(_)
     }
 
     (show, wanted) = (show_for(parade), papers(parade))
@@ -210,7 +208,7 @@ test "whoever drops out between edits, the list stays true and their number is n
     }
 
     expect not retired.any(number => wanted.has(number))
-    due = roll.upkeep(parade, show_for(parade)) else continue
+    due = upkeep_for(parade) else continue
     expect due.reprints == wanted.keys().filter(number => held.get(number) != wanted.get(number))
     expect due.withdrawn == held.keys().filter(number => not wanted.has(number))
   }
@@ -231,7 +229,7 @@ fn crowded(edit dice: random.Rng) -> Parade {
 }
 
 fn with_enough_beats(take parade: Parade) -> Parade {
-  for index, verdict in verdicts(parade) {
+  for index, verdict in verdicts_for(parade) {
     if verdict is :late(needed) { parade.formations[index + 1].beats = needed }
   }
 
@@ -273,6 +271,6 @@ test "a formation that's replaced by its copy costs just the cards that it would
     var same_dice = copy dice
     apply(edit parade, kind, edit dice)
     apply(edit replaced, kind, edit same_dice)
-    expect papers(replaced) == papers(parade) and verdicts(replaced) == verdicts(parade)
+    expect papers(replaced) == papers(parade) and verdicts_for(replaced) == verdicts_for(parade)
   }
 }
