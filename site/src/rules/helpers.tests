@@ -2,6 +2,7 @@
 import json
 import ../planner/helpers as planner_helpers { mended, planned }
 import ./answers { Answers, Link, Repair }
+import ./change { Beats }
 import ./costume { Costume }
 import ./dropout
 import ./grid { Cell, Column, Lane }
@@ -18,14 +19,17 @@ pub fn drawn(lanes: Str) -> Picture {
   Picture.from_lines(lanes.split('/').map(lane => Text(lane))) else panic("that isn't a picture")
 }
 
+// Reads a cell's label, such as "A17".
+pub fn cell_named(label: Str) -> Cell {
+  rank = label[1..].to_int() else panic("that isn't a rank")
+  Cell { x: 21 - rank, y: Int(label[0] - 'A') }
+}
+
 // Reads a picture from where each costume's dancers stand, such as "A17 G9".
 pub fn placed(gold: Str, green: Str = "", blue: Str = "") -> Picture {
   var picture = Picture.empty()
   for i, labels in [gold, green, blue] {
-    for label in labels.words() {
-      rank = label[1..].to_int() else panic("that isn't a rank")
-      picture.paint(Cell { x: 21 - rank, y: Int(label[0] - 'A') }, Costume.all[i])
-    }
+    for label in labels.words() { picture.paint(cell_named(label), Costume.all[i]) }
   }
 
   picture
@@ -36,16 +40,20 @@ pub fn route(costume: Costume, cells: [(Column, Lane)]) -> Route {
   Route { costume, cells: cells.map(((x, y)) => Cell { x, y }) }
 }
 
-// A parade at a step a beat, with four beats for each change.
-pub fn parade_of(pictures: [Str]) -> Parade {
+// A parade at a step a beat, with the same beats for each change.
+pub fn parade_through(pictures: [Picture], beats: Beats) -> Parade {
   formations = List.filled_by(pictures.size, i => Formation {
     id: i + 1,
     name: "",
-    picture: drawn(pictures[i]),
-    beats: 4,
+    picture: pictures[i],
+    beats,
   })
 
   Parade { title: "Test", formations, rhythm: Rhythm { pace: 1, march_gap: 4 } }
+}
+
+pub fn parade_of(pictures: [Str], beats: Beats = 4) -> Parade {
+  parade_through(pictures.map(lanes => drawn(lanes)), beats)
 }
 
 // The same edition, under other pictures.

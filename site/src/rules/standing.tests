@@ -7,7 +7,8 @@ import ./dropout
 import ./edition { Edition }
 import ./grid { Cell }
 import ./helpers {
-  drawn, dropped, handed_out, parade_of, placed, reprints, show_for, upkeep_for, verdicts_for,
+  drawn, dropped, handed_out, parade_of, parade_through, placed, reprints, show_for, upkeep_for,
+  verdicts_for,
 }
 import ./parade { Parade }
 import ./picture { Picture, Place }
@@ -40,10 +41,7 @@ test "a route stands in the change into its own formation, wherever that has gon
 }
 
 test "a late change asks for no more than its cards take, though the planner's plan is longer" {
-  var parade = parade_of(["Y", "Y"])
-  parade.formations[0].picture = placed("A21 D20", green: "B20")
-  parade.formations[1].picture = placed("B20 C21", green: "D20")
-  parade.formations[1].beats = 1
+  var parade = parade_through([placed("A21 D20", green: "B20"), placed("B20 C21", green: "D20")], 1)
   expect verdicts_for(parade) == [:late(6)]
   parade.edition = json.decode<Edition>("""
     \{"number":1,"highest":3,"opening":["Y",".G","",".Y"],

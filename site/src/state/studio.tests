@@ -1,7 +1,7 @@
 // Nothing that the director makes is lost when the page goes away.
 import json
 import test_tabs { BrowserTab, css, open_blank_tab, open_tab }
-import ../helpers { open_parade }
+import ../helpers { open_parade, saved }
 import ../rules/helpers as rule_helpers { parade_of }
 
 with test_tabs
@@ -37,7 +37,7 @@ test "whatever is in any field is saved, however the page is left" {
 test "an edit is saved where a killed browser doesn't lose it" {
   tab = open_tab("/")
   tab.click("Add formation")
-  expect json.try_decode<Parade>(tab.stored(:unsent, "parade") else "")?.formations.size == 6
+  expect saved(tab).formations.size == 6
 }
 
 fn open_earlier_parade() -> BrowserTab {

@@ -1,16 +1,12 @@
-import test_tabs { BrowserTab, css, open_tab, wait }
+import test_tabs { css, open_tab, wait }
 import ../helpers { open_parade }
+import ../rules/helpers as pictures { parade_of }
+import ./card_helpers { open_cards }
 
 with test_tabs
 
-fn open_cards(pictures: [Str]) -> BrowserTab {
-  tab = open_parade(pictures)
-  tab.click("Cards")
-  tab
-}
-
 test "a card follows its dancer through every change, beat by beat" {
-  tab = open_cards([".Y/G", "/..G/.Y", "..G//Y"])
+  tab = open_cards(parade_of([".Y/G", "/..G/.Y", "..G//Y"]))
   expect tab.texts(css("article h2")) == ["No. 1 · Gold", "No. 2 · Green"]
   expect tab.texts(css(".start")) == [
     "Start in Formation 1 at A20: lane A from the left, rank 20 from the front.",
@@ -37,7 +33,7 @@ test "at a quicker pace, a beat's box has a sign for each count" {
 }
 
 test "cards stop before a change that isn't accepted, and say so" {
-  tab = open_cards(["Y", ".Y", each(".......Y", "YY")])
+  tab = open_cards(parade_of(["Y", ".Y", each(".......Y", "YY")]))
   expect tab.texts(css("article h3")) == ["Formation 2: go to A20"]
   expect tab.is_visible(
     "The cards stop at Formation 2, since the change to Formation 3 isn't accepted yet."
@@ -46,13 +42,13 @@ test "cards stop before a change that isn't accepted, and say so" {
 }
 
 test "there are no cards without dancers or an accepted change" {
-  expect open_cards(["", ""]).is_visible("No cards yet")
-  expect open_cards(["Y"]).is_visible("No cards yet")
-  expect open_cards(["Y", ".......Y"]).is_visible("No cards yet")
+  expect open_cards(parade_of(["", ""])).is_visible("No cards yet")
+  expect open_cards(parade_of(["Y"])).is_visible("No cards yet")
+  expect open_cards(parade_of(["Y", ".......Y"])).is_visible("No cards yet")
 }
 
 test "cards can be chosen by costume or by number" {
-  tab = open_cards(["YGG", ".YGG"])
+  tab = open_cards(parade_of(["YGG", ".YGG"]))
   expect tab.is_visible("Print 3 cards")
   tab.type("Costume", "Green")
   expect tab.texts(css("article h2")) == ["No. 2 · Green", "No. 3 · Green"]
@@ -63,7 +59,7 @@ test "cards can be chosen by costume or by number" {
 }
 
 test "the cards follow a change that's made in another tab" {
-  tab = open_cards(["YGG", ".YGG", "..YGG"])
+  tab = open_cards(parade_of(["YGG", ".YGG", "..YGG"]))
   other = open_tab("/")
   other.click("Delete formation")
   wait(1s)
@@ -74,7 +70,7 @@ test "the cards follow a change that's made in another tab" {
 }
 
 test "a card's map shows the formation to make, and marks the dancer's place in it" {
-  tab = open_cards(["YG", "/.Y.G"])
+  tab = open_cards(parade_of(["YG", "/.Y.G"]))
   expect tab.attribute(css("article:first-child .others"), "d") == "M1 1h0M3 1h0"
   for axis in ["cx", "cy"] {
     expect tab.attribute(css("article:first-child section circle"), axis) == "1"
@@ -93,12 +89,12 @@ test "a change that's being planned after the cards have stopped doesn't hold th
 
 // On A4, a card's fourteenth change falls on a second sheet, away from its heading.
 test "the end of a long card says whose it is" {
-  tab = open_cards(List.filled(16, Str("YG")))
+  tab = open_cards(parade_of(List.filled(16, Str("YG"))))
   expect tab.has_text(css("article:last-child section:last-of-type"), "No. 2")
 }
 
 test "wherever a sheet ends, each change on paper has its own dancer's number" {
-  tab = open_cards(["GYG/R", ".GYG/R", "R/GYG", "GGY//R"])
+  tab = open_cards(parade_of(["GYG/R", ".GYG/R", "R/GYG", "GGY//R"]))
   tab.type("Costume", each("All", "Green"))
   tab.set_printing(true)
   titles = tab.texts(css("article h2"))

@@ -1,20 +1,15 @@
 // A double click is one press where the second would do harm unseen, and two where it's meant so.
 import json
 import test_tabs { BrowserTab, css, open_tab, role, wait }
-import ../helpers { open_parade, point_at_cell, select }
+import ../helpers { open_parade, pick, point_at_cell, saved, select }
 import ../rules/helpers as pictures { parade_of }
 import ../rules/parade { Parade }
 import ../rules/sample
 import ../rules/shapes { Shape }
-import ./file_menu { pick }
 
 with test_tabs
 
 const renamed = Parade { ..sample.parade(), title: "Ala 7" }
-
-fn saved(tab: BrowserTab) -> Parade {
-  json.decode<Parade>(tab.stored(:unsent, "parade") else panic("nothing was saved"))
-}
 
 fn open_renamed_sample(width: Int, height: Int) -> BrowserTab {
   tab = open_tab("/")

@@ -1,42 +1,17 @@
 // One press takes a dancer out of the parade, and costs no cards.
-import json
-import test_tabs { BrowserTab, css, open_tab, wait }
-import ../helpers { open_whole }
-import ../rules/helpers as pictures { parade_of, placed }
-import ../rules/parade { Parade }
-import ../rules/picture { Picture }
+import test_tabs { BrowserTab, css, wait }
+import ../helpers { download_file, open_elsewhere, saved_pictures, set_beats, undo }
+import ../rules/helpers as pictures { cell_named, parade_through, placed }
 import ../rules/sample
-import ./editions {
-  cards, count_on_the_avenue, everything_on_cards, hand_out, open_handed_out_sample, open_trio,
-  set_beats, undo, upkeep, use_tool,
+import ./card_helpers {
+  card_lines, cards, count_on_the_avenue, drop_out, everything_on_cards, hand_out, open_cards,
+  open_handed_out, open_handed_out_sample, tap_in_each, trio, upkeep, use_tool,
 }
-import ./file_menu { open_text, pick }
-import ./reprinting { card_lines }
 
 with test_tabs
 
-fn drop_out(tab: BrowserTab, number: Int) {
-  tab.click("Drop out No. {number}")
-  wait(500ms)
-  expect tab.is_visible("No. {number} has dropped out.")
-}
-
-fn saved_pictures(tab: BrowserTab) -> List<Picture> {
-  saved = tab.stored(:unsent, "parade") else panic("nothing was saved")
-  json.decode<Parade>(saved).formations.map(formation => formation.picture)
-}
-
-fn open_its_file_elsewhere(tab: BrowserTab) -> BrowserTab {
-  pick(tab, "Download this parade")
-  [file] = tab.downloads() else panic("there should be one download")
-  other = open_tab("/", browser: "print shop")
-  open_text(other, file.body)
-  other.click("Cards")
-  other
-}
-
 test "a dropout empties the dancer's cells, needs no hand-out, and one Undo takes it back" {
-  tab = open_trio()
+  tab = open_handed_out(trio())
   before = everything_on_cards(tab)
   expect tab.texts(css("article button")) == List.filled(3, Text("Drop out"))
   drop_out(tab, 1)
@@ -51,10 +26,10 @@ test "a dropout empties the dancer's cells, needs no hand-out, and one Undo take
 }
 
 test "a newcomer doesn't get the number of a dancer who dropped out, even after a reload" {
-  tab = open_trio()
+  tab = open_handed_out(trio())
   drop_out(tab, 3)
   tab.reload()
-  for i, cell in ["E5", "E3", "E1"] { use_tool(tab, "Gold", "Formation {i + 1}", cell) }
+  tap_in_each(tab, "Gold", "E5 E3 E1")
   expect upkeep(tab) == "1 card to reprint: No. 4."
   hand_out(tab)
   expect cards(tab) == ["No. 1 A5 Edition 1", "No. 2 C5 Edition 1", "No. 4 E5 Edition 2"]
@@ -68,17 +43,18 @@ test "a dropout from the sample leaves the other 76 cards as they were, in its f
 
   var expected = sample.parade().formations.map(formation => formation.picture)
   for index, label in ["E6", "F9", "H5", "H9", "J5"] {
-    expected[index].paint(placed(label).places()[0].cell, none)
+    expected[index].paint(cell_named(label), none)
   }
 
-  for one in [tab, open_its_file_elsewhere(tab)] {
+  for one in [tab, open_elsewhere(download_file(tab).body)] {
+    one.click("Cards")
     expect saved_pictures(one) == expected and upkeep(one) == "No cards to reprint."
     expect card_lines(one) == lines[..3] + lines[4..] and cards(one) == marked[..3] + marked[4..]
   }
 }
 
 test "the other cards keep their editions, and the last dancer can't drop out" {
-  tab = open_trio()
+  tab = open_handed_out(trio())
   use_tool(tab, "Move", "Formation 2", "E3 F3")
   hand_out(tab)
   drop_out(tab, 2)
@@ -90,27 +66,15 @@ test "the other cards keep their editions, and the last dancer can't drop out" {
   expect tab.is_disabled("Drop out No. 3")
 }
 
-fn open_trio_with_no_edition() -> BrowserTab {
-  var parade = parade_of(["", "", ""])
-  for index, cells in ["A5 C5 E5", "A3 C3 E3", "A1 C1 E1"] {
-    parade.formations[index].picture = placed(cells)
-    parade.formations[index].beats = 8
-  }
-
-  tab = open_whole(parade)
-  tab.click("Cards")
-  tab
-}
-
 test "with no edition it only erases, and the others are numbered again" {
-  tab = open_trio_with_no_edition()
+  tab = open_cards(trio())
   drop_out(tab, 1)
   expect cards(tab) == ["No. 1 C5 -", "No. 2 E5 -"]
   expect not tab.screen().contains("reprint") and count_on_the_avenue(tab) == []
 }
 
 test "nobody can drop out until every change is accepted" {
-  tab = open_trio()
+  tab = open_handed_out(trio())
   use_tool(tab, "Erase", "Formation 3", "A1")
   for number in 1..=3 { expect tab.is_disabled("Drop out No. {number}") }
   undo(tab)
@@ -121,7 +85,7 @@ test "nobody can drop out until every change is accepted" {
 }
 
 test "neither the button nor its notice is printed" {
-  tab = open_trio()
+  tab = open_handed_out(trio())
   drop_out(tab, 1)
   expect tab.is_visible(css("article button"))
   tab.set_printing(true)
@@ -130,7 +94,7 @@ test "neither the button nor its notice is printed" {
 }
 
 test "a dropout doesn't hide someone else's card that has still to be reprinted" {
-  tab = open_trio()
+  tab = open_handed_out(trio())
   use_tool(tab, "Move", "Formation 2", "E3 F3")
   drop_out(tab, 1)
   expect cards(tab) == ["No. 2 C5 Edition 1", "No. 3 E5 Draft"]
@@ -161,8 +125,8 @@ test "a dropout leaves the sample's drafts as they were, after a reload and in i
 
   tab.type("Section name", "Ala 7")
   tab.reload()
-  tab.click("Cards")
-  for one in [tab, open_its_file_elsewhere(tab)] {
+  for one in [tab, open_elsewhere(download_file(tab).body)] {
+    one.click("Cards")
     expect upkeep(one) == "2 cards to reprint: No. 55, No. 71."
     expect card_lines(one) == lines[..72] + lines[73..]
       and cards(one) == marked[..72] + marked[73..]
@@ -189,16 +153,15 @@ test "a dropout spoils no card that was good, and handing out then changes nobod
 }
 
 test "a dropout makes no change late, though it has no beat to spare" {
-  var parade = parade_of(["", "", ""])
-  parade.formations[0].picture =
-    placed("A21 B21 C20 D17", green: "A19 C19 C18", blue: "B20 C21 C17")
-  parade.formations[1].picture =
-    placed("A19 A17 B20 C20", green: "A21 A20 D20", blue: "B21 C19 D21")
-  parade.formations[2].picture =
-    placed("B20 B17 C18 D17", green: "B19 C20 D21", blue: "A18 C21 D20")
+  formations = [
+    placed("A21 B21 C20 D17", green: "A19 C19 C18", blue: "B20 C21 C17"),
+    placed("A19 A17 B20 C20", green: "A21 A20 D20", blue: "B21 C19 D21"),
+    placed("B20 B17 C18 D17", green: "B19 C20 D21", blue: "A18 C21 D20"),
+  ]
+
+  var parade = parade_through(formations, 4)
   parade.formations[1].beats = 6
-  tab = open_whole(parade)
-  hand_out(tab)
+  tab = open_handed_out(parade)
   use_tool(tab, "Move", "Formation 1", "B20 B18")
   expect upkeep(tab) == "5 cards to reprint: No. 2, No. 3, No. 4, No. 7, No. 9."
   lines = card_lines(tab)
@@ -211,7 +174,7 @@ test "a dropout makes no change late, though it has no beat to spare" {
 
 // After an Undo the plans are known, so the same button is at once the next No. 1's.
 test "a double click drops out just one dancer" {
-  tab = if each(true, false) { open_trio() } else { open_trio_with_no_edition() }
+  tab = if each(true, false) { open_handed_out(trio()) } else { open_cards(trio()) }
   drop_out(tab, 1)
   undo(tab)
   tab.double_click("Drop out No. 1")

@@ -1,89 +1,19 @@
 // Cards that have been handed out are kept, and the page says which to reprint.
 import test_tabs { BrowserTab, css, open_tab, wait }
-import ../helpers { drag_through, open_whole, select }
+import ../helpers {
+  download_file, open_elsewhere, open_sample, open_text, pick, select, set_beats, undo,
+}
 import ../rules/grid { Cell }
-import ../rules/helpers as pictures { drawn, parade_of, placed }
-import ../rules/picture { Picture }
-import ./file_menu { open_text, pick }
-import ./reprinting { card_lines }
+import ../rules/helpers as pictures { drawn, parade_through, placed }
+import ./card_helpers {
+  card_lines, cards, count_on_the_avenue, everything_on_cards, hand_out, open_handed_out,
+  open_handed_out_sample, tap_in_each, trio, upkeep, use_tool,
+}
 
 with test_tabs
 
-pub fn hand_out(tab: BrowserTab) {
-  tab.click("Cards")
-  tab.click("Hand out")
-}
-
-fn open_handed_out(formations: [Picture], beats: Int) -> BrowserTab {
-  var parade = parade_of(formations.map(_ => Str("")))
-  for index, picture in formations {
-    parade.formations[index].picture = picture
-    parade.formations[index].beats = beats
-  }
-
-  tab = open_whole(parade)
-  hand_out(tab)
-  tab
-}
-
-pub fn open_trio() -> BrowserTab {
-  open_handed_out([placed("A5 C5 E5"), placed("A3 C3 E3"), placed("A1 C1 E1")], 8)
-}
-
-pub fn open_handed_out_sample() -> BrowserTab {
-  tab = open_tab("/")
-  wait(1s)
-  hand_out(tab)
-  tab
-}
-
-// Drags a tool through cells such as "E3 F3", and goes back to the cards.
-pub fn use_tool(tab: BrowserTab, tool: Str, formation: Str, cells: Str) {
-  tab.click("Avenue")
-  select(tab, formation)
-  tab.click(tool)
-  drag_through(tab, cells.words().map(label => {
-    (21 - (label[1..].to_int() else panic("that isn't a rank")), Int(label[0] - 'A'))
-  }))
-
-  wait(500ms)
-  tab.click("Cards")
-}
-
-pub fn set_beats(tab: BrowserTab, formation: Str, beats: Int) {
-  tab.click("Avenue")
-  select(tab, formation)
-  tab.type(css("#beats"), "{beats}")
-  tab.press("enter")
-  wait(500ms)
-}
-
-pub fn undo(tab: BrowserTab) {
-  tab.click("Undo")
-  wait(500ms)
-}
-
-pub fn upkeep(tab: BrowserTab) -> Text { tab.texts(css(".upkeep p")).join(" ") }
-
-// Each card's number, start and mark.
-pub fn cards(tab: BrowserTab) -> List<Text> {
-  (titles, starts, marks) =
-    (tab.texts(css("article h2")), tab.texts(css(".start b")), tab.texts(css(".mark")))
-  List.filled_by(
-    titles.size,
-    i => "{titles[i].cut_text(" · ").0} {starts[i]} {marks.get(i) else "-"}",
-  )
-}
-
-pub fn count_on_the_avenue(tab: BrowserTab) -> List<Text> {
-  tab.click("Avenue")
-  said = tab.texts(css(".reprint-count"))
-  tab.click("Cards")
-  said
-}
-
 test "moving one dancer costs one card, and moving them back costs none" {
-  tab = open_trio()
+  tab = open_handed_out(trio())
   expect cards(tab) == ["No. 1 A5 Edition 1", "No. 2 C5 Edition 1", "No. 3 E5 Edition 1"]
   expect upkeep(tab) == "No cards to reprint." and tab.is_disabled("Hand out")
   expect count_on_the_avenue(tab) == ["No cards to reprint."]
@@ -103,17 +33,17 @@ test "moving one dancer costs one card, and moving them back costs none" {
 }
 
 fn drop_out_and_join(tab: BrowserTab) {
-  for i, cell in ["A5", "A3", "A1"] { use_tool(tab, "Erase", "Formation {i + 1}", cell) }
+  tap_in_each(tab, "Erase", "A5 A3 A1")
   expect upkeep(tab) == "No cards to reprint. Withdrawn: No. 1."
   expect cards(tab) == ["No. 2 C5 Edition 1", "No. 3 E5 Edition 1"]
   hand_out(tab)
   expect upkeep(tab) == "No cards to reprint."
-  for i, cell in ["A5", "A3", "A1"] { use_tool(tab, "Gold", "Formation {i + 1}", cell) }
+  tap_in_each(tab, "Gold", "A5 A3 A1")
   expect upkeep(tab) == "1 card to reprint: No. 4."
 }
 
 test "a dancer who moves keeps their number, and one who drops out takes it with them" {
-  tab = open_trio()
+  tab = open_handed_out(trio())
   use_tool(tab, "Move", "Formation 1", "A5 B6")
   expect upkeep(tab) == "1 card to reprint: No. 1." and cards(tab)[0] == "No. 1 B6 Draft"
   undo(tab)
@@ -121,7 +51,7 @@ test "a dancer who moves keeps their number, and one who drops out takes it with
 }
 
 test "the whole page goes by the dancers' numbers" {
-  tab = open_trio()
+  tab = open_handed_out(trio())
   drop_out_and_join(tab)
   expect tab.attribute("Dancer number", "placeholder") == "2 to 4"
   tab.type("Dancer number", "4")
@@ -135,7 +65,7 @@ test "the whole page goes by the dancers' numbers" {
 }
 
 test "names and tempo cost no card, beats cost them all, and a mismatch leaves it open" {
-  tab = open_trio()
+  tab = open_handed_out(trio())
   tab.click("Avenue")
   for (field, text) in [("Section name", "Ala 7"), ("Formation name", "Sun"), ("Tempo", "99")] {
     tab.type(field, text)
@@ -159,8 +89,7 @@ test "names and tempo cost no card, beats cost them all, and a mismatch leaves i
 
 test "a touch-up of the sample costs one card, and a dropout none" {
   set_time_limit(180s)
-  tab = open_tab("/")
-  wait(1s)
+  tab = open_sample()
   tab.click("Cards")
   before = card_lines(tab)
   hand_out(tab)
@@ -218,15 +147,16 @@ test "one dancer makes way for another who is walled in" {
   var (from, to) = (placed("A1", blue: "B1 A2"), placed("A1", blue: "B1 A2"))
   from.paint(Cell { x: 0, y: 12 }, :red)
   to.paint(Cell { x: 2, y: 12 }, :red)
-  tab = open_handed_out([from, to], 8)
+  tab = open_handed_out(parade_through([from, to], 8))
   use_tool(tab, "Move", "Formation 2", "A1 C3")
   expect upkeep(tab) is "2 cards to reprint: No. 1, No. 2." | "2 cards to reprint: No. 1, No. 3."
 }
 
 test "keeping routes comes before finishing early, but not before fitting" {
-  tab = open_handed_out([placed("A6 C4 D2", green: "M21"), placed("A1 C4 D1", green: "M11")], 16)
-  use_tool(tab, "Erase", "Formation 1", "M21")
-  use_tool(tab, "Erase", "Formation 2", "M11")
+  tab = open_handed_out(
+    parade_through([placed("A6 C4 D2", green: "M21"), placed("A1 C4 D1", green: "M11")], 16)
+  )
+  tap_in_each(tab, "Erase", "M21 M11")
   expect upkeep(tab) == "No cards to reprint. Withdrawn: No. 4."
   expect tab.texts(css(".summary")) == ["1 forward", "Keep your place", "5 forward"]
   tab.click("Avenue")
@@ -245,7 +175,7 @@ test "a crowded change that's accepted with 6 beats is accepted with 7 and 8, af
   set_time_limit(180s)
   from = drawn("WWYBGYG./..W..B.G/YB.G.G.Y/.W..YWBG/.B.B.GW./WBYGY.YB")
   to = drawn(".GG...WY/.B.YY..B/WBW.WWGB/BBY....W/GYW...BY/YGGGYBG.")
-  tab = open_handed_out([from, to], 8)
+  tab = open_handed_out(parade_through([from, to], 8))
   use_tool(tab, "Move", "Formation 2", "C20 F20")
   for beats in [6, 7, 8] {
     set_beats(tab, "Formation 2", beats)
@@ -258,18 +188,12 @@ test "a crowded change that's accepted with 6 beats is accepted with 7 and 8, af
 
 // The trio, with a card of each of two editions and a draft.
 fn open_mixed_trio() -> BrowserTab {
-  tab = open_trio()
+  tab = open_handed_out(trio())
   use_tool(tab, "Move", "Formation 2", "E3 F3")
   hand_out(tab)
   use_tool(tab, "Move", "Formation 3", "C1 D1")
   expect cards(tab) == ["No. 1 A5 Edition 1", "No. 2 C5 Draft", "No. 3 E5 Edition 2"]
   tab
-}
-
-pub fn everything_on_cards(tab: BrowserTab) -> List<Text> {
-  wait(500ms)
-  tab.click("Cards")
-  tab.texts(css("article")) + [upkeep(tab)]
 }
 
 test "the cards, marks and list outlast a reload and a file, and an unsafe file is refused" {
@@ -279,10 +203,8 @@ test "the cards, marks and list outlast a reload and a file, and an unsafe file 
   tab.reload()
   expect everything_on_cards(tab) == before
 
-  pick(tab, "Download this parade")
-  [file] = tab.downloads() else panic("there should be one download")
-  other = open_tab("/", browser: "print shop")
-  open_text(other, file.body)
+  file = download_file(tab)
+  other = open_elsewhere(file.body)
   expect everything_on_cards(other) == before
 
   // No. 1 goes by way of C3, where No. 2 is standing.
@@ -306,7 +228,7 @@ test "printing can be narrowed to drafts, and each change on paper has its card'
 }
 
 test "planning afresh asks first, forgets all editions, and can be undone" {
-  tab = open_trio()
+  tab = open_handed_out(trio())
   drop_out_and_join(tab)
   before = everything_on_cards(tab)
   tab.click("Plan afresh")
@@ -338,31 +260,24 @@ test "handing out can be undone, and counts as the director's own work" {
 }
 
 test "with no cards left, the page still says which to withdraw" {
-  tab = open_handed_out([placed("A1"), placed("A2")], 4)
-  use_tool(tab, "Erase", "Formation 1", "A1")
-  use_tool(tab, "Erase", "Formation 2", "A2")
+  tab = open_handed_out(parade_through([placed("A1"), placed("A2")], 4))
+  tap_in_each(tab, "Erase", "A1 A2")
   expect upkeep(tab) == "No cards to reprint. Withdrawn: No. 1."
   expect tab.is_disabled("Hand out") and tab.is_enabled("Plan afresh")
 }
 
 // The trio, from a file in which one of its edition's numbers has been set.
 fn open_trio_with(was: Str, now: Str) -> BrowserTab {
-  saved = open_trio().stored(:unsent, "parade") else panic("nothing was saved")
+  saved = open_handed_out(trio()).stored(:unsent, "parade") else panic("nothing was saved")
   expect saved.contains(was)
-  tab = open_tab("/", browser: "print shop")
-  open_text(tab, saved.replace(was, now))
-  tab
-}
-
-fn join_in_lane_g(tab: BrowserTab) {
-  for i, cell in ["G5", "G3", "G1"] { use_tool(tab, "Gold", "Formation {i + 1}", cell) }
+  open_elsewhere(saved.replace(was, now))
 }
 
 const run_out = "The numbers have run out. Planning afresh starts them again."
 
 test "a dancer's number can't pass the limit, and planning afresh starts them again" {
   tab = open_trio_with(`"highest":3`, `"highest":1000000000`)
-  join_in_lane_g(tab)
+  tap_in_each(tab, "Gold", "G5 G3 G1")
   expect tab.is_disabled("Hand out") and tab.is_visible(run_out)
   tab.click("Plan afresh")
   tab.click("Forget all editions")
@@ -374,7 +289,7 @@ test "a dancer's number can't pass the limit, and planning afresh starts them ag
 
 test "the last number is handed out" {
   tab = open_trio_with(`"highest":3`, `"highest":999999999`)
-  join_in_lane_g(tab)
+  tap_in_each(tab, "Gold", "G5 G3 G1")
   expect not tab.is_visible(run_out)
   hand_out(tab)
   expect cards(tab).last() == "No. 1000000000 G5 Edition 2"

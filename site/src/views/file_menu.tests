@@ -1,25 +1,12 @@
-import test_tabs { BrowserTab, css, open_tab, wait }
-import ../helpers { open_parade, positions }
+import test_tabs { BrowserTab, css, open_tab }
+import ../helpers { download_file, open_parade, open_text, pick, positions }
 
 with test_tabs
-
-pub fn pick(tab: BrowserTab, item: Str) {
-  tab.click("Parade file")
-  tab.click(item)
-}
-
-pub fn open_text(tab: BrowserTab, text: [u8]) {
-  tab.add_file("chosen.json", "application/json", text)
-  tab.click("Parade file")
-  tab.type(css("input[type=file]"), "chosen.json")
-  wait(100ms)
-}
 
 test "a downloaded parade opens as it was" {
   tab = open_parade([".Y", "....Y"])
   tab.type("Section name", "Ala 7")
-  pick(tab, "Download this parade")
-  [file] = tab.downloads() else panic("there should be one download")
+  file = download_file(tab)
   expect file.name == "Ala 7.json"
   pick(tab, "New blank parade")
   tab.click("Replace")

@@ -1,7 +1,7 @@
 // Sets the crowd on the stage beside the cards. Both are read off the page, so this doesn't share
 // the rules' mistakes.
 import test_tabs { BrowserTab, css, open_tab, wait }
-import ./dancer_card { Performer, after_count, read_cards }
+import ./performers { Performer, after_count, read_cards }
 
 with test_tabs
 
@@ -9,7 +9,7 @@ with test_tabs
 const rounding = 0.006
 
 // The sample, at a beat a second. It marches slowly, so that the scenery doesn't come round again.
-fn open_sample(pace: Int) -> (BrowserTab, List<Performer>) {
+fn open_slow_sample(pace: Int) -> (BrowserTab, List<Performer>) {
   tab = open_tab("/")
   wait(1s)
   tab.type("Pace, at most", "{pace.with_noun("step", "steps")} a beat")
@@ -42,7 +42,7 @@ fn is_partway(drawn: (F64, F64), from: Performer, to: Performer, stride: F64, sl
 test "on every count, everyone on the stage is where their card has taken them" {
   set_time_limit(120s)
   pace = each(1, 3)
-  (tab, opening) = open_sample(pace)
+  (tab, opening) = open_slow_sample(pace)
   var performers = opening
   expect performers.size == 77 and performers[0].signs.size == 56 * pace
   for count in 0..56 * pace {
@@ -61,7 +61,7 @@ test "on every count, everyone on the stage is where their card has taken them" 
 
 test "between counts, everyone is as far through their card's move, and they stay apart" {
   set_time_limit(120s)
-  (tab, opening) = open_sample(1)
+  (tab, opening) = open_slow_sample(1)
   tab.set_frame_rate(10)
   tab.click("Play")
   var performers = opening, counts_with_moves = 0

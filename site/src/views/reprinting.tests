@@ -1,26 +1,14 @@
 // A card that's printed again has to match those that have been handed out.
 import test_tabs { BrowserTab, css, open_tab, role, wait }
-import ../helpers { select }
+import ../helpers { download_file, open_elsewhere, open_text, select }
 import ../rules/shapes { Shape }
-import ./file_menu { open_text, pick }
+import ./card_helpers { card_lines }
 
 with test_tabs
 
 // A crowded parade, in which the planner has to throw its dice, and the cards that it gave.
 const saved_parade: [u8] = embed "handed_out/parade.json"
 const handed_out: [u8] = embed "handed_out/cards.txt"
-
-// A line for each card, with its number, where it starts, and its signs for each beat.
-pub fn card_lines(tab: BrowserTab) -> List<Text> {
-  if not tab.is_visible(css(".cards")) { return [] }
-  (titles, starts, boxes) =
-    (tab.texts(css("article h2")), tab.texts(css(".start b")), tab.texts(css("article li")))
-  beats = boxes.size / titles.size
-  List.filled_by(
-    titles.size,
-    i => "{titles[i]}, {starts[i]}: {boxes[i * beats..(i + 1) * beats].join(" ")}",
-  )
-}
 
 // Everything that's written on the cards.
 fn whole_cards(tab: BrowserTab) -> List<Text> {
@@ -48,12 +36,7 @@ test "the cards are the same after a reload, and in another browser from the dow
   first = whole_cards(tab)
   tab.reload()
   expect whole_cards(tab) == first
-
-  pick(tab, "Download this parade")
-  [file] = tab.downloads() else panic("there should be one download")
-  other = open_tab("/", browser: "print shop")
-  open_text(other, file.body)
-  expect whole_cards(other) == first
+  expect whole_cards(open_elsewhere(download_file(tab).body)) == first
 }
 
 // This makes more plans than the page keeps, so some are forgotten and have to be made again.

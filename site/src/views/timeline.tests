@@ -1,11 +1,10 @@
-import test_tabs { css, open_tab, wait }
-import ../helpers { open_parade, positions, select }
+import test_tabs { css, wait }
+import ../helpers { open_parade, open_sample, positions, select }
 
 with test_tabs
 
 test "the sample's changes all fit" {
-  tab = open_tab("/")
-  wait(1s)
+  tab = open_sample()
   expect tab.texts(css(".tile")) == ["Butterfly", "Jewel", "Wave", "Heart", "Garland"]
   expect tab.texts(css(".change small")) == List.filled(4, Text("✓ fits"))
 }
