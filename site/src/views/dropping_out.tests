@@ -136,6 +136,24 @@ test "a dropout leaves the sample's drafts as they were, after a reload and in i
   expect upkeep(tab) == "No cards to reprint."
 }
 
+test "a dropout among drafts can be undone and redone, and outlasts an edit to other changes" {
+  set_time_limit(240s)
+  tab = open_handed_out_sample()
+  use_tool(tab, "Move", "Heart", "C14 B6")
+  drop_out(tab, 73)
+  after_dropout = everything_on_cards(tab)
+  undo(tab)
+  expect cards(tab).size == 77 and upkeep(tab) == "2 cards to reprint: No. 55, No. 71."
+  tab.click("Redo")
+  expect everything_on_cards(tab) == after_dropout and cards(tab).size == 76
+
+  use_tool(tab, "Move", "Jewel", "F5 F4")
+  expect upkeep(tab) == "3 cards to reprint: No. 46, No. 55, No. 71."
+  for (number, place) in [(55, " B15"), (63, " B14"), (71, " B8")] {
+    expect places_of(tab, number).ends_with(place)
+  }
+}
+
 test "a dropout spoils no card that was good, and handing out then changes nobody's steps" {
   set_time_limit(240s)
   tab = open_handed_out_sample()
@@ -150,6 +168,14 @@ test "a dropout spoils no card that was good, and handing out then changes nobod
   expect upkeep(tab) == "No cards to reprint." and card_lines(tab) == lines[..1] + lines[2..]
   tab.type("Cards to print", "New in edition 2")
   expect tab.texts(css("article h2")).map(title => title.words().list()[1]) == ["4", "22", "23"]
+}
+
+// What the avenue says of each change. It goes back to the cards.
+fn timeline(tab: BrowserTab) -> List<Text> {
+  tab.click("Avenue")
+  said = tab.texts(css(".change small"))
+  tab.click("Cards")
+  said
 }
 
 test "a dropout makes no change late, though it has no beat to spare" {
@@ -168,8 +194,22 @@ test "a dropout makes no change late, though it has no beat to spare" {
   drop_out(tab, 2)
   expect upkeep(tab) == "4 cards to reprint: No. 3, No. 4, No. 7, No. 9."
   expect card_lines(tab) == lines[..1] + lines[2..]
-  tab.click("Avenue")
-  expect tab.texts(css(".change small")) == ["✓ fits", "✓ fits"]
+  expect timeline(tab) == ["✓ fits", "✓ fits"]
+}
+
+test "a dropout that makes a change late with no edition doesn't once it's been handed out" {
+  from = placed("A21 C20 C19", green: "B21 B19", blue: "C21 D18")
+  to = placed("B20 C21 D20", green: "A20 A18", blue: "A21 C19")
+  tab = open_cards(parade_through([from, to], 3))
+  expect timeline(tab) == ["✓ fits"]
+  drop_out(tab, 2)
+  expect timeline(tab) == ["needs 6"] and tab.is_visible("No cards yet")
+
+  undo(tab)
+  hand_out(tab)
+  drop_out(tab, 2)
+  expect timeline(tab) == ["✓ fits"]
+  expect cards(tab).size == 6 and upkeep(tab) == "No cards to reprint."
 }
 
 // After an Undo the plans are known, so the same button is at once the next No. 1's.

@@ -6,7 +6,7 @@ import ../helpers {
 import ../rules/grid { Cell }
 import ../rules/helpers as pictures { drawn, parade_through, placed }
 import ./card_helpers {
-  card_lines, cards, count_on_the_avenue, everything_on_cards, hand_out, open_handed_out,
+  card_lines, cards, count_on_the_avenue, drop_out, everything_on_cards, hand_out, open_handed_out,
   open_handed_out_sample, tap_in_each, trio, upkeep, use_tool,
 }
 
@@ -141,6 +141,21 @@ test "a copy that replaces its formation keeps its routes, whenever it's touched
   wait(500ms)
   tab.click("Cards")
   expect upkeep(tab) == "1 card to reprint: No. {number}."
+}
+
+test "a copy has 16 beats, so it costs every card until it's given its original's" {
+  set_time_limit(180s)
+  tab = open_handed_out_sample()
+  tab.click("Avenue")
+  select(tab, "Jewel")
+  tab.click("Add formation")
+  delete(tab, "Jewel")
+  expect count_on_the_avenue(tab) == ["77 cards to reprint."]
+  tab.click("Avenue")
+  select(tab, "Formation 2")
+  expect tab.value(css("#beats")) == "16"
+  set_beats(tab, "Formation 2", 12)
+  expect count_on_the_avenue(tab) == ["No cards to reprint."]
 }
 
 test "one dancer makes way for another who is walled in" {
@@ -285,6 +300,15 @@ test "a dancer's number can't pass the limit, and planning afresh starts them ag
   expect not tab.is_visible(run_out)
   hand_out(tab)
   expect cards(tab) == ["1 A5", "2 C5", "3 E5", "4 G5"].map(card => "No. {card} Edition 1")
+}
+
+test "the numbers no longer run out once the newcomer who needed one has dropped out" {
+  tab = open_trio_with(`"highest":3`, `"highest":1000000000`)
+  tap_in_each(tab, "Gold", "G5 G3 G1")
+  expect tab.is_visible(run_out)
+  drop_out(tab, 1_000_000_001)
+  expect not tab.is_visible(run_out) and upkeep(tab) == "No cards to reprint."
+  expect cards(tab) == ["No. 1 A5 Edition 1", "No. 2 C5 Edition 1", "No. 3 E5 Edition 1"]
 }
 
 test "the last number is handed out" {

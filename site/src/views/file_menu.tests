@@ -1,5 +1,6 @@
 import test_tabs { BrowserTab, css, open_tab }
 import ../helpers { download_file, open_parade, open_text, pick, positions }
+import ../rules/helpers as pictures { parade_of }
 
 with test_tabs
 
@@ -79,6 +80,25 @@ test "nothing is asked about the sample or a blank parade, until it's been edite
   tab.type("Tempo", "100")
   pick(tab, "New blank parade")
   expect tab.is_visible("Replace this parade?")
+}
+
+test "opening the parade that's already open changes nothing, and an unnamed one is parade.json" {
+  tab = open_tab("/")
+  pick(tab, "Open the sample")
+  expect tab.is_visible("That parade is already open.")
+  expect not tab.is_visible("Replace this parade?") and tab.is_disabled("Undo")
+  pick(tab, "New blank parade")
+  expect download_file(tab).name == "parade.json"
+}
+
+test "a file may have 6,000,000 bytes, and no more" {
+  set_time_limit(180s)
+  tab = open_tab("/")
+  (size, is_refused, dancers) =
+    each((6_000_000, false, "1 dancer"), (6_000_001, true, "77 dancers"))
+  open_text(tab, json.encode(parade_of(["Y"])).pad_end(size))
+  expect tab.is_visible("That file isn't a parade, so nothing was changed.") == is_refused
+  expect tab.is_visible(dancers)
 }
 
 test "a file that isn't a parade changes nothing" {

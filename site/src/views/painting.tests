@@ -1,5 +1,9 @@
 import test_tabs { css, open_tab, wait }
-import ../helpers { drag_through, open_parade, point_at_cell, positions }
+import ../helpers {
+  drag_through, open_parade, open_whole, point_at_cell, positions, saved_pictures,
+}
+import ../rules/helpers as pictures { parade_through, placed }
+import ./card_helpers { use_tool }
 
 with test_tabs
 
@@ -32,6 +36,13 @@ test "dancers can be mirrored, moved, erased, arranged and cleared" {
   expect positions(tab, "gold") == [(10.0, 6.0)]
   tab.click("Clear")
   expect tab.is_visible("0 dancers") and tab.is_disabled("Arrange as…")
+}
+
+test "with a mirror on, tapping a dancer away clears the mirrored cell, whatever its costume" {
+  tab = open_whole(parade_through([placed("B19 D11", green: "B3")], 4))
+  tab.click("Mirror left and right")
+  use_tool(tab, "Gold", "Formation 1", "B19")
+  expect saved_pictures(tab) == [placed("D11")]
 }
 
 test "Escape or an interrupted touch drops the stroke" {
