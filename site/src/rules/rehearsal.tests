@@ -1,5 +1,9 @@
+import json
 import ../planner/helpers as planner_helpers { mended }
-import ./helpers { answers_for, answers_from, dropped, handed_out, parade_of, redrawn }
+import ./helpers {
+  answers_for, answers_from, dropped, handed_out, parade_of, parade_through, placed, redrawn,
+  reprints, verdicts_for,
+}
 
 test "each change is judged by itself, and the show stops at a mismatch" {
   parade = parade_of(["Y", "...Y", ".......Y", "YY", ".YY"])
@@ -63,4 +67,26 @@ test "forgetting other answers keeps those that a change has fallen back on" {
   var answers = answers_from(parade, _ => none, it => if it.room == 5 { mended(it) } else { none })
   answers.keep_only(matching_links(parade), repairs(parade))
   expect verdicts(parade, answers) == [:accepted(3)]
+}
+
+test "a handed-out parade needs no planner" {
+  parade = handed_out(parade_of([".Y/G", "/..G/.Y", "..G//Y"]))
+  expect next_job(parade, Answers()) is none
+  expect playable_show(parade, Answers()) == parade.edition?.show
+}
+
+test "a late change asks for no more than its cards take, though the planner's plan is longer" {
+  var parade = parade_through([placed("A21 D20", green: "B20"), placed("B20 C21", green: "D20")], 1)
+  expect verdicts_for(parade) == [:late(6)]
+  parade.edition = json.decode<Edition>("""
+    \{"number":1,"highest":3,"opening":["Y",".G","",".Y"],
+    "changes":[\{"formation_id":2,"picture":["",".Y","Y",".G"],"beats":3,"rhythm":\{}}],"cards":[
+    \{"number":1,"edition":1,"start":"A21","routes":["FR"]},
+    \{"number":2,"edition":1,"start":"D20","routes":["BL"]},
+    \{"number":3,"edition":1,"start":"B20","routes":["RR"]}]}
+    """)
+
+  expect verdicts_for(parade) == [:late(3)]
+  parade.formations[1].beats = 3
+  expect verdicts_for(parade) == [:accepted(3)] and reprints(parade) == []
 }
