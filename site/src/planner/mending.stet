@@ -48,20 +48,21 @@ pub type Mending {
   safe: List<Walker> = [],
   untried: List<Route> = [],
   best: List<Walker>? = none,
-  afresh: Search? = none,
+  // The search for a fresh plan, while that's under way.
+  search: Search? = none,
   // What planning afresh gives, once that's known. It saves a search, and alters no answer.
-  pub readonly fresh: Plan??,
+  pub readonly fresh_answer: Plan??,
   work_limit: Int = max_work,
 }
-  claim if @afresh is some(search) {
+  claim if @search is some(search) {
     search.from == @repair.link.from and search.to == @repair.link.to
   }
-  claim if @fresh is some(answer) { is_for(answer, @repair.link) }
+  claim if @fresh_answer is some(answer) { is_for(answer, @repair.link) }
 
 // Returns none if no standing route can be kept within the change's beats. The pictures' counts
 // have to match.
-pub fn Mending.begin(repair: Repair, fresh: Plan?? = none) -> Mending? {
-  proved require if fresh is some(answer) { is_for(answer, repair.link) }
+pub fn Mending.begin(repair: Repair, fresh_answer: Plan?? = none) -> Mending? {
+  proved require if fresh_answer is some(answer) { is_for(answer, repair.link) }
   claim if result is some(mending) { mending.repair == repair }
   claim never uses Clock
   claim never uses Random
@@ -82,7 +83,7 @@ pub fn Mending.begin(repair: Repair, fresh: Plan?? = none) -> Mending? {
   walkers =
     kept.map(route => pinned(route, steps)) + chosen.trips.map(trip => straight_walker(trip, steps))
   crowd = Crowd(steps, walkers, 0)
-  Mending { repair, outset: crowd, crowd, allowance: chosen.trips.size + 4, fresh }
+  Mending { repair, outset: crowd, crowd, allowance: chosen.trips.size + 4, fresh_answer }
 }
 
 fn pinned(route: Route, steps: Size) -> Walker {
@@ -93,7 +94,7 @@ fn walker_on(route: Route, steps: Size) -> Walker {
   Walker { costume: route.costume, track: route.lasting(steps).cells.map(cell => cell.index()) }
 }
 
-pub fn Mending.work(self) -> Int { @crowd.work + (@afresh?.work() else 0) }
+pub fn Mending.work(self) -> Int { @crowd.work + (@search?.work() else 0) }
 
 // Does one round, so that a page can draw between rounds.
 pub fn Mending.advance(edit self) -> Progress {
@@ -105,12 +106,12 @@ pub fn Mending.advance(edit self) -> Progress {
   claim never uses Clock
   claim never uses Random
 
-  if edit @afresh is some(search) {
+  if edit @search is some(search) {
     return match search.advance() {
       :searching => :searching
       :found(plan) => @go_back_from(plan)
       :stuck => {
-        @fresh = some(none)
+        @fresh_answer = some(none)
         :stuck
       }
     }
@@ -169,11 +170,11 @@ fn Mending.attempt(edit self) -> Progress {
 
   if not is_worth_it {
     if @best is some(best) { return :found(@finish(copy best)) }
-    if @fresh is some(answer) and (answer is not some(plan) or plan.steps > @repair.room) {
+    if @fresh_answer is some(answer) and (answer is not some(plan) or plan.steps > @repair.room) {
       return :stuck
     }
 
-    @afresh = Search(@repair.link.from, @repair.link.to)
+    @search = Search(@repair.link.from, @repair.link.to)
     return :searching
   }
 
@@ -194,12 +195,12 @@ fn Mending.attempt(edit self) -> Progress {
 fn Mending.go_back_from(edit self, plan: Plan) -> Progress {
   proved require is_for(plan, @repair.link)
 
-  @fresh = some(some(plan))
+  @fresh_answer = some(some(plan))
   if plan.steps > @repair.room { return :stuck }
   steps = min(max(plan.steps, @outset.traffic.steps) + 4, @repair.room)
   (@safe, @untried) = (plan.routes.map(route => walker_on(route, steps)), @repair.standing)
   @crowd = Crowd(steps, @safe, @work())
-  @afresh = none
+  @search = none
   @work_limit = @crowd.work + max_work
   @go_back()
 }

@@ -58,8 +58,9 @@ test "a mending that fails leaves the fresh plan, so that it isn't searched for 
   (from, to) = (placed("A1", green: "A2", blue: "M21"), placed("A2", green: "A1", blue: "M21"))
   repair = repair_of(planned(from, from), from, to, 2)
   first = run_out(Mending.begin(repair) else panic("blue's route stands"))
-  expect first.fresh == some(some(planned(from, to)))
-  expect run_out(Mending.begin(repair, first.fresh) else panic("it did before")).afresh is none
+  expect first.fresh_answer == some(some(planned(from, to)))
+  expect run_out(Mending.begin(repair, first.fresh_answer) else panic("it did before")).search
+    is none
 }
 
 fn run_out(take mending: Mending) -> Mending {

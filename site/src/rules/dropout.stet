@@ -68,7 +68,8 @@ fn edition_without(parade: Parade, show: Show, dancer: Size, latest: Edition) ->
   var numbers = numbering.numbers(show, parade.edition)
   number = numbers.remove(dancer)
   rest = show.without(dancer)
-  stamps = held_stamps(rest, numbers, latest) else return latest.without(number).with_draft(rest)
+  stamps =
+    held_stamps(rest, numbers, latest) else return latest.without(number).with_dropout_show(rest)
   formation_ids = parade.formations[1..].map(formation => formation.id)
   Edition.checked(
     latest.number,

@@ -25,12 +25,12 @@ pub type Edition {
   // One for each dancer of the show. There are none if everyone who had a card has dropped out.
   pub readonly stamps: List<Stamp>,
   // The show as the latest dropout left it, if some of its cards had yet to be handed out.
-  pub readonly draft: Show? = none,
+  pub readonly dropout_show: Show? = none,
 }
   claim is_sound(@number, @highest, @show, @formation_ids, @stamps)
   // It can always be saved.
   claim 1 <= @number <= max_number and 1 <= @highest <= max_number
-  claim if @draft is some(draft) { has_whole_cards(draft) }
+  claim if @dropout_show is some(dropout_show) { has_whole_cards(dropout_show) }
 
 pub fn has_whole_cards(show: Show) -> Bool {
   1 <= show.changes.size < max_formations and show.changes.all(change => change.is_accepted())
@@ -70,7 +70,7 @@ pub fn Edition.checked(
       and edition.opening_id == opening_id
       and edition.formation_ids == formation_ids
       and edition.stamps == stamps
-      and edition.draft is none
+      and edition.dropout_show is none
   }
 
   if not has_whole_cards(show) { return none }
@@ -84,17 +84,17 @@ pub fn Edition.checked(
   Edition { number, highest, show, opening_id, formation_ids, stamps }
 }
 
-pub fn Edition.with_draft(take self, take draft: Show) -> Edition {
-  require has_whole_cards(draft)
+pub fn Edition.with_dropout_show(take self, take dropout_show: Show) -> Edition {
+  require has_whole_cards(dropout_show)
 
-  Edition { ..self, draft }
+  Edition { ..self, dropout_show }
 }
 
 pub fn Edition.has_formation(self, id: Int) -> Bool { @opening_id == id or @formation_ids.has(id) }
 
-// It has this show as its draft, or else as the cards for these very formations.
+// It has this show as the one that a dropout left, or else as the cards for these very formations.
 pub spec fn Edition.records(self, show: Show, parade: Parade) -> Bool {
-  if @draft is some(draft) { return draft == show }
+  if @dropout_show is some(dropout_show) { return dropout_show == show }
   @show == show and @formation_ids == parade.formations[1..].map(formation => formation.id)
 }
 

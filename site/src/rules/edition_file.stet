@@ -10,15 +10,18 @@ import ./show { Show }
 
 type Serial = Int where 1 <= it <= max_number
 
-pub data SavedEdition is Json {
+pub data SavedEdition {
   number: Serial,
   highest: Serial,
   opening_id: Int? = none,
   opening: Picture,
   changes: List<SavedChange>,
   cards: List<SavedCard>,
-  draft: SavedShow? = none,
+  dropout_show: SavedShow? = none,
 }
+
+// Files have always had that show under this name, though it's no card to reprint.
+SavedEdition is Json { dropout_show as "draft" }
 
 pub data SavedChange is Json { formation_id: Int, picture: Picture, beats: Beats, rhythm: Rhythm }
 
@@ -58,7 +61,7 @@ pub fn write(edition: Edition) -> SavedEdition {
       start: edition.show.cast[dancer].cell.label(),
       routes: show.routes[dancer],
     }),
-    draft: edition.draft.map(draft => write_show(draft)),
+    dropout_show: edition.dropout_show.map(other => write_show(other)),
   }
 }
 
@@ -109,8 +112,8 @@ pub fn read(saved: SavedEdition) -> Edition? {
   stamps = cards.map(card => Stamp { number: card.number, edition: card.edition })
   handed_out =
     try Edition.checked(saved.number, saved.highest, show, saved.opening_id, formation_ids, stamps)
-  draft = saved.draft else return handed_out
-  handed_out.with_draft(try read_show(draft))
+  dropout_show = saved.dropout_show else return handed_out
+  handed_out.with_dropout_show(try read_show(dropout_show))
 }
 
 fn read_show(saved: SavedShow) -> Show? {

@@ -83,9 +83,9 @@ test "a new formation doesn't get the id of one that was handed out and then del
 
 test "the show that a dropout left is read back, unless it's damaged or unsafe" {
   legs = `[{"picture":["","..G",".Y"],"beats":8,"rhythm":{}}]`
-  draft = `{"opening":[".Y","G"],"legs":` + legs + `,"routes":[["WWRR"],["FF"]]}`
-  text = saved.replace(`"cards":`, `"draft":` + draft + `,"cards":`)
-  expect json.decode<Edition>(text).draft?.changes[0].plan.routes[0]
+  dropout_show = `{"opening":[".Y","G"],"legs":` + legs + `,"routes":[["WWRR"],["FF"]]}`
+  text = saved.replace(`"cards":`, `"draft":` + dropout_show + `,"cards":`)
+  expect json.decode<Edition>(text).dropout_show?.changes[0].plan.routes[0]
     == route(:gold, [(1, 0), (1, 0), (1, 0), (1, 1), (1, 2)])
 
   (right, wrong) = each(
@@ -97,6 +97,7 @@ test "the show that a dropout left is read back, unless it's damaged or unsafe" 
   )
 
   expect json.try_decode<Edition>(text.replace(right, wrong)) is none
-  expect json.try_decode<Edition>(text.replace(draft, `{"opening":[],"legs":[],"routes":[]}`))
-    is none
+  expect json.try_decode<Edition>(
+    text.replace(dropout_show, `{"opening":[],"legs":[],"routes":[]}`)
+  ) is none
 }

@@ -46,12 +46,12 @@ test "a parade keeps from one to sixteen formations" {
 
 test "any parade reads back from its file" (
   title: Text,
-  drafts: List<(Text, List<Place>, Beats)>,
+  others: List<(Text, List<Place>, Beats)>,
   rhythm: Rhythm,
   tempo: Tempo,
 ) {
   var parade = Parade { ..Parade.blank(), title, rhythm, tempo }
-  for i, (name, places, beats) in drafts[..min(drafts.size, max_formations - 1)] {
+  for i, (name, places, beats) in others[..min(others.size, max_formations - 1)] {
     var picture = Picture.empty()
     for place in places { picture.paint(place.cell, place.costume) }
     parade.formations.insert(0, Formation { id: i + 2, name, picture, beats })

@@ -29,7 +29,7 @@ fn papers(parade: Parade) -> Map<Int, Paper> {
   })
 }
 
-type Edit = move | drop_out | join | beats | pace | add | remove | reorder
+type Edit = move | erase | join | beats | pace | add | remove | reorder
 
 // Everyone stays in a corner of five cells by four, where they get in each other's way.
 fn any_cell(edit dice: random.Rng) -> Cell { Cell { x: dice.below(5), y: dice.below(4) } }
@@ -48,7 +48,7 @@ fn apply(edit parade: Parade, kind: Edit, edit dice: random.Rng) {
   costume = Costume.all[dice.below(3)]
   match kind {
     :move => parade.formations[at].picture.exchange(any_cell(edit dice), any_cell(edit dice))
-    :drop_out | :join => {
+    :erase | :join => {
       (before, after): (Costume?, Costume?) = if kind == :join {
         (none, costume)
       } else {

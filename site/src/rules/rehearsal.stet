@@ -96,12 +96,12 @@ fn joins(plan: Plan, parade: Parade, index: Size) -> Bool {
 }
 
 // The change as the latest dropout left it, if neither of its pictures has been touched since.
-fn draft_at(parade: Parade, index: Size) -> read Change? {
+fn dropout_change_at(parade: Parade, index: Size) -> read Change? {
   require index + 1 < parade.formations.size
 
   some(edition) = parade.edition else return none
-  some(draft) = edition.draft else return none
-  some(change) = draft.changes.get(index) else return none
+  some(show) = edition.dropout_show else return none
+  some(change) = show.changes.get(index) else return none
   if not joins(change.plan, parade, index) { return none }
   change
 }
@@ -111,7 +111,7 @@ fn settled_at(parade: Parade, index: Size) -> read Plan? {
   require index + 1 < parade.formations.size
   claim if result is some(plan) { plan.steps <= room_at(parade, index) }
 
-  if draft_at(parade, index) is some(change)
+  if dropout_change_at(parade, index) is some(change)
       and change.allowed == parade.formations[index + 1].beats
       and change.rhythm == parade.rhythm {
     return change.plan
@@ -194,7 +194,8 @@ fn answer_at(parade: Parade, index: Size, answers: Answers) -> Plan?? {
     settled_at(parade, index) is none
       and fallback_at(parade, index, answers) is none
       and (afresh is not some(some(fresh)) or fresh.steps > room_at(parade, index))
-      and (draft_at(parade, index) is not some(left) or left.plan.steps > room_at(parade, index))
+      and (dropout_change_at(parade, index) is not some(left)
+        or left.plan.steps > room_at(parade, index))
   }
 
   claim if result is some(some(plan)) {
@@ -210,7 +211,7 @@ fn answer_at(parade: Parade, index: Size, answers: Answers) -> Plan?? {
     return some(some(plan))
   }
 
-  (left, room) = (draft_at(parade, index)?.plan, room_at(parade, index))
+  (left, room) = (dropout_change_at(parade, index)?.plan, room_at(parade, index))
   if left is some(plan) and plan.steps <= room { return some(some(plan)) }
   fresh = try answers.known.get(link_at(parade, index))
   if fresh is some(plan) and plan.steps <= room { return some(fresh) }
@@ -412,7 +413,7 @@ pub proof fn stays_accepted_with_more_beats(
   prove edited.edition_change_at(index) == parade.edition_change_at(index)
   prove handed_out_at(edited, index) == handed_out_at(parade, index)
   prove untouched_at(edited, index) == untouched_at(parade, index)
-  prove draft_at(edited, index) == draft_at(parade, index)
+  prove dropout_change_at(edited, index) == dropout_change_at(parade, index)
   prove room_at(parade, index) <= room_at(edited, index)
 
   if answer_at(parade, index, answers) is some(some(plan))
@@ -486,7 +487,7 @@ pub proof fn keeps_what_was_handed_out(
       and plan.to == parade.formations[index + 1].picture
       and parade.rhythm.beats_for(plan.steps) <= parade.formations[index + 1].beats {
     answer_at(parade, index, answers) == some(some(plan))
-      or (draft_at(parade, index) is some(left)
+      or (dropout_change_at(parade, index) is some(left)
         and left.allowed == parade.formations[index + 1].beats
         and left.rhythm == parade.rhythm)
   }
@@ -508,7 +509,7 @@ pub proof fn handing_out_changes_no_route(
 
   claim answer_at(after, index, later) == some(some(show.changes[index].plan))
 
-  prove draft_at(after, index) is none
+  prove dropout_change_at(after, index) is none
   prove fits_at(show.changes[index], after, index)
   keeps_what_was_handed_out(after, roll.next_edition(parade, show), index, index, later)
 }
@@ -542,7 +543,7 @@ pub proof fn dances_what_was_recorded(
   prove every index, change in show.changes {
     answer_at(parade, index, answers) == some(some(change.plan))
   } by {
-    if edition.draft is none {
+    if edition.dropout_show is none {
       keeps_what_was_handed_out(parade, edition, index, index, answers)
     }
   }

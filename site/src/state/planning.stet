@@ -78,8 +78,8 @@ fn mend_in_turns(repair: Repair, fresh: Plan??) -> (Plan?, Plan??) {
 
     match mending.advance() {
       :searching => {}
-      :found(plan) => return (plan, mending.fresh)
-      :stuck => return (none, mending.fresh)
+      :found(plan) => return (plan, mending.fresh_answer)
+      :stuck => return (none, mending.fresh_answer)
     }
   }
 }

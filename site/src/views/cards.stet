@@ -16,9 +16,9 @@ pub view Cards() {
   var only_number: Int? = none
   var batch: Batch? = none
 
-  live only_mark = mark_for(@batch, handouts.edition_number)
+  live only_mark = mark_of_batch(@batch, handouts.edition_number)
   live ready = card.printable_changes(planning.show)
-  live is_whole = @ready == planning.verdicts.size
+  live stops_early = @ready < planning.verdicts.size
   live chosen = handouts.entries.filter(entry => {
     (@only_costume is none or @only_costume == entry.costume)
       and (@only_number is none or @only_number == entry.number)
@@ -62,7 +62,7 @@ pub view Cards() {
         <Icon name={icons.printer}/>"Print {@chosen.size.with_noun("card", "cards")}"
       </button>
     </div>
-    if not @is_whole {
+    if @stops_early {
       <p class="alert warning" role="status">
         "The cards stop at {studio.parade.name_at(@ready)}, since the change to {studio.parade.name_at(@ready + 1)} isn't accepted yet."
       </p>
@@ -70,14 +70,14 @@ pub view Cards() {
     if @chosen.is_empty() { <p class="empty">"No dancer matches."</p> }
     <div class="cards">
       for entry in @chosen {
-        <DancerCard entry={entry} change_count={@ready} is_whole={@is_whole}/>
+        <DancerCard entry={entry} change_count={@ready} stops_early={@stops_early}/>
       }
     </div>
   }
 }
 
 // With no edition there's no batch to choose, whichever was chosen before.
-fn mark_for(batch: Batch?, latest: Int?) -> Mark? {
+fn mark_of_batch(batch: Batch?, latest: Int?) -> Mark? {
   number = try latest
   if try batch == :drafts { Mark.draft } else { Mark.edition(number) }
 }

@@ -12,7 +12,7 @@ import ./figures { Swatch, dots, line_through }
 live backdrops =
   planning.show.changes.map(change => dots(change.plan.routes.map(route => route.end().cell)))
 
-pub view DancerCard(entry: Entry, change_count: Size, is_whole: Bool) {
+pub view DancerCard(entry: Entry, change_count: Size, stops_early: Bool) {
   place = planning.show.cast.get(entry.dancer) else return
 
   <article class="dancer-card costume-{place.costume.name}">
@@ -43,7 +43,7 @@ pub view DancerCard(entry: Entry, change_count: Size, is_whole: Bool) {
     for index, change in planning.show.changes key index {
       if index < change_count { <Leg change={change} index={index} entry={entry}/> }
     }
-    if not is_whole {
+    if stops_early {
       <p class="unfinished">"This card stops early. The next change isn't ready."</p>
     }
     <footer>

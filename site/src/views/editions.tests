@@ -32,7 +32,7 @@ test "moving one dancer costs one card, and moving them back costs none" {
   expect cards(tab) == ["No. 3 E5 Edition 2"] and tab.is_enabled("Print 1 card")
 }
 
-fn drop_out_and_join(tab: BrowserTab) {
+fn erase_and_paint_again(tab: BrowserTab) {
   tap_in_each(tab, "Erase", "A5 A3 A1")
   expect upkeep(tab) == "No cards to reprint. Withdrawn: No. 1."
   expect cards(tab) == ["No. 2 C5 Edition 1", "No. 3 E5 Edition 1"]
@@ -42,17 +42,17 @@ fn drop_out_and_join(tab: BrowserTab) {
   expect upkeep(tab) == "1 card to reprint: No. 4."
 }
 
-test "a dancer who moves keeps their number, and one who drops out takes it with them" {
+test "a dancer who moves keeps their number, and one who is erased takes it with them" {
   tab = open_handed_out(trio())
   use_tool(tab, "Move", "Formation 1", "A5 B6")
   expect upkeep(tab) == "1 card to reprint: No. 1." and cards(tab)[0] == "No. 1 B6 Draft"
   undo(tab)
-  drop_out_and_join(tab)
+  erase_and_paint_again(tab)
 }
 
 test "the whole page goes by the dancers' numbers" {
   tab = open_handed_out(trio())
-  drop_out_and_join(tab)
+  erase_and_paint_again(tab)
   expect tab.attribute("Dancer number", "placeholder") == "2 to 4"
   tab.type("Dancer number", "4")
   expect cards(tab) == ["No. 4 A5 Draft"]
@@ -87,7 +87,7 @@ test "names and tempo cost no card, beats cost them all, and a mismatch leaves i
   expect cards(tab) == ["No. 1 A5 Draft", "No. 2 C5 Draft", "No. 3 E5 Draft"]
 }
 
-test "a touch-up of the sample costs one card, and a dropout none" {
+test "a touch-up of the sample costs one card, and erasing a dancer none" {
   set_time_limit(180s)
   tab = open_sample()
   tab.click("Cards")
@@ -244,7 +244,7 @@ test "printing can be narrowed to drafts, and each change on paper has its card'
 
 test "planning afresh asks first, forgets all editions, and can be undone" {
   tab = open_handed_out(trio())
-  drop_out_and_join(tab)
+  erase_and_paint_again(tab)
   before = everything_on_cards(tab)
   tab.click("Plan afresh")
   tab.click("Cancel")

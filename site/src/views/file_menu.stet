@@ -10,8 +10,8 @@ import ../rules/parade { Parade }
 import ../rules/sample
 import ../state/studio
 
-// The largest parade takes less than this with every step of its edition and of a dropout's draft,
-// so a file that's bigger is something else.
+// The largest parade takes less than this with every step of its edition and of the show that a
+// dropout left, so a file that's bigger is something else.
 const max_file_size = 6_000_000
 
 pub view FileMenu() {
