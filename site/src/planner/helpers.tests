@@ -1,6 +1,6 @@
 // Runs the planner to its end for a test, and makes crowds to try it on.
 import random
-import ../rules/answers { Repair }
+import ../rules/answers { Answer, Repair }
 import ../rules/costume { Costume }
 import ../rules/grid { Cell }
 import ../rules/picture { Picture }
@@ -8,34 +8,29 @@ import ../rules/plan { Plan }
 import ./mending { Mending }
 import ./search { Search }
 
-// Returns none if it gets stuck.
-pub fn run_to_the_end(take search: Search) -> Plan? {
+pub fn run_to_the_end(take search: Search) -> Answer {
   loop {
-    match search.advance() {
-      :searching => {}
-      :found(plan) => return plan
-      :stuck => return none
-    }
+    answer = search.advance()
+    if answer is not :pending { return answer }
   }
 }
 
-pub fn find_plan(from: Picture, to: Picture) -> Plan? { run_to_the_end(Search(from, to)) }
+pub fn searched(from: Picture, to: Picture) -> Answer { run_to_the_end(Search(from, to)) }
 
-pub fn planned(from: Picture, to: Picture) -> Plan {
-  find_plan(from, to) else panic("the search got stuck")
-}
-
-// Runs a whole mending. Returns none if it gets stuck.
-pub fn mended(repair: Repair) -> Plan? {
-  var mending = try Mending.begin(repair)
+pub fn mended(repair: Repair) -> Answer {
+  var mending = Mending.begin(repair) else return :gave_up
   loop {
-    match mending.advance() {
-      :searching => {}
-      :found(plan) => return plan
-      :stuck => return none
-    }
+    answer = mending.advance()
+    if answer is not :pending { return answer }
   }
 }
+
+pub fn plan_in(answer: Answer) -> Plan {
+  :found(plan) = answer else panic("the planner gave up")
+  plan
+}
+
+pub fn planned(from: Picture, to: Picture) -> Plan { plan_in(searched(from, to)) }
 
 // Fills the section from the back, a rank at a time.
 pub fn packed(costumes: [Costume]) -> Picture {

@@ -4,14 +4,14 @@
 // crowd, one who makes way can set off an avalanche, so that's attempted several times. If no
 // attempt works, the change is planned afresh, and everyone is tried on their old route from there.
 import random
-import ../rules/answers { Repair, is_for }
+import ../rules/answers { Answer, Repair, is_for }
 import ../rules/grid { Cell }
 import ../rules/picture { Place }
 import ../rules/plan { Plan, Route }
 import ../rules/rhythm { Steps }
 import ./crowd { Crowd, straight_walker }
 import ./matching { Trip }
-import ./search { Progress, Search }
+import ./search { Search }
 import ./traffic { Walker }
 
 // As in the search, no limit depends on a clock, so the same repair always gets the same answer.
@@ -51,18 +51,18 @@ pub type Mending {
   // The search for a fresh plan, while that's under way.
   search: Search? = none,
   // What planning afresh gives, once that's known. It saves a search, and alters no answer.
-  pub readonly fresh_answer: Plan??,
+  pub readonly fresh_answer: Answer,
   work_limit: Int = max_work,
 }
   claim if @search is some(search) {
     search.from == @repair.link.from and search.to == @repair.link.to
   }
-  claim if @fresh_answer is some(answer) { is_for(answer, @repair.link) }
+  claim is_for(@fresh_answer, @repair.link)
 
 // Returns none if no standing route can be kept within the change's beats. The pictures' counts
 // have to match.
-pub fn Mending.begin(repair: Repair, fresh_answer: Plan?? = none) -> Mending? {
-  proved require if fresh_answer is some(answer) { is_for(answer, repair.link) }
+pub fn Mending.begin(repair: Repair, fresh_answer: Answer = :pending) -> Mending? {
+  proved require is_for(fresh_answer, repair.link)
   claim if result is some(mending) { mending.repair == repair }
   claim never uses Clock
   claim never uses Random
@@ -97,7 +97,7 @@ fn walker_on(route: Route, steps: Size) -> Walker {
 pub fn Mending.work(self) -> Int { @crowd.work + (@search?.work() else 0) }
 
 // Does one round, so that a page can draw between rounds.
-pub fn Mending.advance(edit self) -> Progress {
+pub fn Mending.advance(edit self) -> Answer {
   claim @repair == old @repair
   claim if result is :found(plan) {
     plan.from == @repair.link.from and plan.to == @repair.link.to and plan.steps <= @repair.room
@@ -108,11 +108,11 @@ pub fn Mending.advance(edit self) -> Progress {
 
   if edit @search is some(search) {
     return match search.advance() {
-      :searching => :searching
+      :pending => :pending
       :found(plan) => @go_back_from(plan)
-      :stuck => {
-        @fresh_answer = some(none)
-        :stuck
+      :gave_up => {
+        @fresh_answer = :gave_up
+        :gave_up
       }
     }
   }
@@ -142,16 +142,16 @@ pub fn Mending.advance(edit self) -> Progress {
 
   @crowd.haggle()
   if @stage is :making_way { @crowd.unpin_colliding() }
-  :searching
+  :pending
 }
 
 // Keeping routes comes before finishing early, so nobody makes way while there are steps to spare.
-fn Mending.loosen(edit self, extra: Int) -> Progress {
+fn Mending.loosen(edit self, extra: Int) -> Answer {
   if @crowd.traffic.steps == @repair.room { return @attempt() }
   @crowd.start_over(min(@crowd.traffic.steps + extra, @repair.room))
   @crowd.weigh_pins(() => firm_weight)
   @stage = :going_round(extra * 2)
-  :searching
+  :pending
 }
 
 // How many of these have made way.
@@ -160,7 +160,7 @@ fn Mending.unpinned(self, walkers: [Walker]) -> Int {
 }
 
 // Begins another attempt at making way, or else settles for the best so far.
-fn Mending.attempt(edit self) -> Progress {
+fn Mending.attempt(edit self) -> Answer {
   fewest = @best.map(walkers => @unpinned(walkers))
   is_worth_it = match fewest {
     none => @attempts < first_attempts and @crowd.work <= @work_limit
@@ -170,12 +170,12 @@ fn Mending.attempt(edit self) -> Progress {
 
   if not is_worth_it {
     if @best is some(best) { return :found(@finish(copy best)) }
-    if @fresh_answer is some(answer) and (answer is not some(plan) or plan.steps > @repair.room) {
-      return :stuck
+    if @fresh_answer is :gave_up or (@fresh_answer is :found(plan) and plan.steps > @repair.room) {
+      return :gave_up
     }
 
     @search = Search(@repair.link.from, @repair.link.to)
-    return :searching
+    return :pending
   }
 
   @attempts += 1
@@ -189,14 +189,14 @@ fn Mending.attempt(edit self) -> Progress {
   @crowd.start_over(steps)
   @crowd.weigh_pins(() => i32(yielding_weight + dice.below(yielding_weight)))
   @stage = :making_way
-  :searching
+  :pending
 }
 
-fn Mending.go_back_from(edit self, plan: Plan) -> Progress {
-  proved require is_for(plan, @repair.link)
+fn Mending.go_back_from(edit self, plan: Plan) -> Answer {
+  proved require is_for(:found(plan), @repair.link)
 
-  @fresh_answer = some(some(plan))
-  if plan.steps > @repair.room { return :stuck }
+  @fresh_answer = :found(plan)
+  if plan.steps > @repair.room { return :gave_up }
   steps = min(max(plan.steps, @outset.traffic.steps) + 4, @repair.room)
   (@safe, @untried) = (plan.routes.map(route => walker_on(route, steps)), @repair.standing)
   @crowd = Crowd(steps, @safe, @work())
@@ -206,7 +206,7 @@ fn Mending.go_back_from(edit self, plan: Plan) -> Progress {
 }
 
 // Tries the next dancer who has lost their route on it again, or else ends the attempt.
-fn Mending.go_back(edit self) -> Progress {
+fn Mending.go_back(edit self) -> Answer {
   steps = @crowd.traffic.steps
   while @crowd.work <= @work_limit and @untried.pop() is some(route) {
     walkers = pinned_again(@safe, route, steps) else continue
@@ -214,7 +214,7 @@ fn Mending.go_back(edit self) -> Progress {
     @crowd.start_over(steps)
     @crowd.weigh_pins(() => firm_weight)
     @stage = :going_back
-    return :searching
+    return :pending
   }
 
   if @best is not some(best) or @unpinned(@safe) < @unpinned(best) { @best = @safe }

@@ -6,7 +6,7 @@ import ../rules/helpers as rule_helpers { drawn, placed, route }
 import ../rules/picture { Picture }
 import ../rules/sample
 import ../rules/standing
-import ./helpers { bands, mended, packed, planned, scattered }
+import ./helpers { bands, mended, packed, plan_in, planned, scattered }
 
 fn repair_of(handed_out: Plan, from: Picture, to: Picture, room: Int) -> Repair {
   link = Link { from, to }
@@ -24,7 +24,7 @@ fn way_of(plan: Plan, costume: Costume) -> Text {
   found.cells.map(cell => cell.label()).join(" ")
 }
 
-fn mended_or_panic(repair: Repair) -> Plan { mended(repair) else panic("the mending got stuck") }
+fn mended_or_panic(repair: Repair) -> Plan { plan_in(mended(repair)) }
 
 test "a wait is kept when the dancer that it was for has gone" {
   handed_out = planned(drawn(".Y/G"), drawn("/..G/.Y"))
@@ -51,20 +51,20 @@ test "a place that's out of reach is taken by someone nearer, and the others kee
 test "the mending gives up if the beats can't be enough" {
   from = placed("A1", green: "A2", blue: "M21")
   to = each(placed("A2", green: "A1", blue: "M21"), placed("A9", green: "A2", blue: "M21"))
-  expect mended(repair_of(planned(from, from), from, to, 2)) is none
+  expect mended(repair_of(planned(from, from), from, to, 2)) is :gave_up
 }
 
 test "a mending that fails leaves the fresh plan, so that it isn't searched for twice" {
   (from, to) = (placed("A1", green: "A2", blue: "M21"), placed("A2", green: "A1", blue: "M21"))
   repair = repair_of(planned(from, from), from, to, 2)
   first = run_out(Mending.begin(repair) else panic("blue's route stands"))
-  expect first.fresh_answer == some(some(planned(from, to)))
+  expect first.fresh_answer == :found(planned(from, to))
   expect run_out(Mending.begin(repair, first.fresh_answer) else panic("it did before")).search
     is none
 }
 
 fn run_out(take mending: Mending) -> Mending {
-  while mending.advance() is :searching {}
+  while mending.advance() is :pending {}
   mending
 }
 

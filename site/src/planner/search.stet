@@ -1,5 +1,6 @@
 // Plans a change by negotiation. Everyone starts on the straight way to their place in the quickest
 // matching, and those who collide haggle. If that stops helping, the change is given one more step.
+import ../rules/answers { Answer }
 import ../rules/grid { Cell }
 import ../rules/picture { Picture }
 import ../rules/plan { Plan, Route }
@@ -14,8 +15,6 @@ const max_work = 3_000_000
 
 // How many rounds may pass with no fewer collisions, before a step is added.
 const patience = 50
-
-pub type Progress = searching | found(Plan) | stuck
 
 pub type Search {
   pub readonly from: Picture,
@@ -58,7 +57,7 @@ fn start_on_quickest(
 pub fn Search.work(self) -> Int { @crowd.work }
 
 // Does one round, so that a page can draw between rounds.
-pub fn Search.advance(edit self) -> Progress {
+pub fn Search.advance(edit self) -> Answer {
   claim @from == old @from and @to == old @to
   claim if result is :found(plan) {
     plan.from == @from and plan.to == @to and plan.steps <= max_steps
@@ -71,7 +70,7 @@ pub fn Search.advance(edit self) -> Progress {
   if @crowd.work > @work_limit { return @fall_back() }
   if @crowd.idle_rounds > patience {
     steps = @crowd.traffic.steps
-    if steps >= max_steps { return :stuck }
+    if steps >= max_steps { return :gave_up }
 
     // Once there's time for a matching with shorter walks, the longer ones save nothing.
     if @fallbacks.last()?.longest_walk() == steps + 1 { return @fall_back() }
@@ -79,14 +78,14 @@ pub fn Search.advance(edit self) -> Progress {
   }
 
   @crowd.haggle()
-  :searching
+  :pending
 }
 
 // Starts again on the next matching, if there is one.
-fn Search.fall_back(edit self) -> Progress {
-  if @fallbacks.is_empty() { return :stuck }
+fn Search.fall_back(edit self) -> Answer {
+  if @fallbacks.is_empty() { return :gave_up }
   self = start_on_quickest(@from, @to, @fallbacks, @crowd.work)
-  :searching
+  :pending
 }
 
 fn Search.add_step(edit self) {

@@ -3,7 +3,7 @@ import random
 import sha256
 import ../rules/grid
 import ../rules/helpers as rule_helpers { drawn, placed }
-import ./helpers { bands, find_plan, packed, planned, run_to_the_end, scattered }
+import ./helpers { bands, packed, plan_in, planned, run_to_the_end, scattered, searched }
 import ./matching { fewest_steps, least_effort }
 
 fn labels(from: Str, to: Str) -> List<Text> {
@@ -86,8 +86,7 @@ test "trying quicker matchings first gives a shorter plan, or else the very same
   set_time_limit(120s)
   (from, to) = scattered(140, 2, u16(each(0..50)))
   cheapest = matching.ever_quicker(from, to)[..1]
-  plain =
-    run_to_the_end(start_on_quickest(from, to, cheapest, 0)) else panic("the search got stuck")
+  plain = plan_in(run_to_the_end(start_on_quickest(from, to, cheapest, 0)))
   plan = planned(from, to)
   expect plan.steps < plain.steps or plan.routes == plain.routes
 }
@@ -96,7 +95,7 @@ test "running out of work on a quicker matching doesn't end the search" {
   (from, to) = scattered(140, 2, 12)
   var search = Search(from, to)
   search.work_limit = 0
-  expect run_to_the_end(search)?.routes == planned(from, to).routes
+  expect plan_in(run_to_the_end(search)).routes == planned(from, to).routes
 }
 
 // Green and blue trade places along a lane, so one of them takes two steps more to go round.
@@ -121,7 +120,7 @@ test "solid bands trade places" {
 test "the search ends even if there's no room to move" {
   set_time_limit(120s)
   order = bands(grid.cell_count, 2)
-  expect find_plan(packed(order), packed(order.reversed())) is none
+  expect searched(packed(order), packed(order.reversed())) is :gave_up
 }
 
 test "dancers who are shuffled in a corner are always planned" (

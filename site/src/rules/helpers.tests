@@ -1,14 +1,14 @@
 // Pictures, shows and parades for the tests, and the steps that a director takes with them.
 import json
 import ../planner/helpers as planner_helpers { mended, planned }
-import ./answers { Answers, Link, Repair }
+import ./answers { Answer, Answers, Link, Repair }
 import ./change { Beats }
 import ./costume { Costume }
 import ./dropout
 import ./grid { Cell, Column, Lane }
 import ./parade { Formation, Parade }
 import ./picture { Picture }
-import ./plan { Plan, Route }
+import ./plan { Route }
 import ./rehearsal { Verdict }
 import ./rhythm { Rhythm }
 import ./roll { Upkeep }
@@ -76,7 +76,11 @@ pub fn show_of(pictures: [Str]) -> Show {
 }
 
 // All that the page would ask of a planner that answers in this way.
-pub fn answers_from(parade: Parade, plan: fn(Link) -> Plan?, mend: fn(Repair) -> Plan?) -> Answers {
+pub fn answers_from(
+  parade: Parade,
+  plan: fn(Link) -> Answer,
+  mend: fn(Repair) -> Answer,
+) -> Answers {
   var answers = Answers()
   while rehearsal.next_job(parade, answers) is some(job) {
     match job {
@@ -89,7 +93,7 @@ pub fn answers_from(parade: Parade, plan: fn(Link) -> Plan?, mend: fn(Repair) ->
 }
 
 pub fn answers_for(parade: Parade) -> Answers {
-  answers_from(parade, link => planned(link.from, link.to), repair => mended(repair))
+  answers_from(parade, link => :found(planned(link.from, link.to)), repair => mended(repair))
 }
 
 pub fn show_for(parade: Parade) -> Show { rehearsal.playable_show(parade, answers_for(parade)) }

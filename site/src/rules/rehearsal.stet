@@ -1,5 +1,5 @@
 // Judges each change of a parade, and joins up as many as can be played.
-import ./answers { Answers, Link, Repair }
+import ./answers { Answer, Answers, Link, Repair }
 import ./card
 import ./change { Beats, Change, max_beats }
 import ./costume { Costume }
@@ -151,7 +151,7 @@ fn fallback_at(parade: Parade, index: Size, answers: Answers) -> Repair? {
   require index + 1 < parade.formations.size
   claim if result is some(fallback) {
     repair_at(parade, index) is some(repair)
-      and answers.mended.get(fallback) is not some(none)
+      and answers.to_repair(fallback) is not :gave_up
       and fallback.room <= room_at(parade, index)
       and any beats in 1..parade.formations[index + 1].beats {
         fallback == tighter(repair, parade.rhythm, beats)
@@ -161,7 +161,7 @@ fn fallback_at(parade: Parade, index: Size, answers: Answers) -> Repair? {
   claim if result is none and repair_at(parade, index) is some(repair) {
     every beats in 1..parade.formations[index + 1].beats {
       not is_in_reach(repair.link, room_in(parade.rhythm, beats))
-        or answers.mended.get(tighter(repair, parade.rhythm, beats)) is some(none)
+        or answers.to_repair(tighter(repair, parade.rhythm, beats)) is :gave_up
     }
   }
 
@@ -169,7 +169,7 @@ fn fallback_at(parade: Parade, index: Size, answers: Answers) -> Repair? {
   for beats in 1..parade.formations[index + 1].beats {
     fallback = tighter(repair, parade.rhythm, beats)
     if not is_in_reach(repair.link, fallback.room) { continue }
-    if answers.mended.get(fallback) is not some(none) { return fallback }
+    if answers.to_repair(fallback) is not :gave_up { return fallback }
   }
 
   none
@@ -179,51 +179,52 @@ pub fn repairs(parade: Parade) -> List<Repair> {
   List.filled_by(parade.formations.size - 1, index => repair_at(parade, index)).filter_map(it => it)
 }
 
-// The plan that the change is danced to. It's none until the planner has answered, and some(none)
-// if it gave up. Routes are kept if that fits in the beats, and otherwise it's planned afresh.
-fn answer_at(parade: Parade, index: Size, answers: Answers) -> Plan?? {
+// The plan that the change is danced to. Routes are kept if that fits in the beats, and otherwise
+// it's planned afresh.
+fn answer_at(parade: Parade, index: Size, answers: Answers) -> Answer {
   require index + 1 < parade.formations.size
-  spec afresh = answers.known.get(link_at(parade, index))
+  spec afresh = answers.to_link(link_at(parade, index))
   claim never panics
   claim terminates
   claim if parade.edition is none { result == afresh }
-  claim if result is some(none) { afresh is some(none) }
+  claim if result is :gave_up { afresh is :gave_up }
 
   // It's late only if there's nothing to fall back on.
-  claim if result is some(some(plan)) and plan.steps > room_at(parade, index) {
+  claim if result is :found(plan) and plan.steps > room_at(parade, index) {
     settled_at(parade, index) is none
       and fallback_at(parade, index, answers) is none
-      and (afresh is not some(some(fresh)) or fresh.steps > room_at(parade, index))
+      and (afresh is not :found(fresh) or fresh.steps > room_at(parade, index))
       and (dropout_change_at(parade, index) is not some(left)
         or left.plan.steps > room_at(parade, index))
   }
 
-  claim if result is some(some(plan)) {
+  claim if result is :found(plan) {
     plan.from == parade.formations[index].picture
       and plan.to == parade.formations[index + 1].picture
       and parade.rhythm.beats_for(plan.steps) <= max_beats
   }
 
   if repair_at(parade, index) is some(repair) {
-    mended = try answers.mended.get(repair)
-    if mended is not none { return some(mended) }
+    mended = answers.to_repair(repair)
+    if mended is not :gave_up { return mended }
   } else if settled_at(parade, index) is some(plan) {
-    return some(some(plan))
+    return :found(plan)
   }
 
   (left, room) = (dropout_change_at(parade, index)?.plan, room_at(parade, index))
-  if left is some(plan) and plan.steps <= room { return some(some(plan)) }
-  fresh = try answers.known.get(link_at(parade, index))
-  if fresh is some(plan) and plan.steps <= room { return some(fresh) }
-  if fallback_at(parade, index, answers) is some(repair) { return answers.mended.get(repair) }
+  if left is some(plan) and plan.steps <= room { return :found(plan) }
+  fresh = answers.to_link(link_at(parade, index))
+  if fresh is :pending or (fresh is :found(plan) and plan.steps <= room) { return fresh }
+  if fallback_at(parade, index, answers) is some(repair) { return answers.to_repair(repair) }
 
   // A change that has lost some beats needn't ask for more than its cards take.
-  some(shorter(shorter(fresh, untouched_at(parade, index)), left))
+  shorter(shorter(fresh, untouched_at(parade, index)), left)
 }
 
 // A plan that's longer than any fresh one might need more beats than a change can have.
-fn shorter(found: Plan?, other: Plan?) -> Plan? {
-  if other is some(plan) and plan.steps < (found?.steps else max_steps + 1) { other } else { found }
+fn shorter(answer: Answer, other: Plan?) -> Answer {
+  steps_to_beat = if answer is :found(plan) { plan.steps } else { max_steps + 1 }
+  if other is some(plan) and plan.steps < steps_to_beat { :found(plan) } else { answer }
 }
 
 pub type Job = plan(Link) | mend(Repair)
@@ -236,19 +237,19 @@ pub fn next_job(parade: Parade, answers: Answers) -> Job? {
   }
 
   // It's given nothing that it has answered already, and nothing whose counts differ.
-  claim if result is some(:plan(link)) { counts_match(link) and not answers.known.has(link) }
+  claim if result is some(:plan(link)) { counts_match(link) and answers.to_link(link) is :pending }
   claim if result is some(:mend(repair)) {
-    counts_match(repair.link) and not answers.mended.has(repair)
+    counts_match(repair.link) and answers.to_repair(repair) is :pending
   }
 
   for index in 0..parade.formations.size - 1 {
     if judge(parade, index, answers) is not :planning { continue }
-    if repair_at(parade, index) is some(repair) and not answers.mended.has(repair) {
+    if repair_at(parade, index) is some(repair) and answers.to_repair(repair) is :pending {
       return :mend(repair)
     }
 
     link = link_at(parade, index)
-    if not answers.known.has(link) { return :plan(link) }
+    if answers.to_link(link) is :pending { return :plan(link) }
     return :mend(fallback_at(parade, index, answers) else panic("it's waiting for nothing"))
   }
 
@@ -275,20 +276,20 @@ pub fn judge(parade: Parade, index: Size, answers: Answers) -> Verdict {
   claim if result is :mismatched(found) { is_exact_report(found, before.picture, after.picture) }
 
   // It says "no route found" only if the planner gave up, and "planning" only until it answers.
-  claim if result is :stuck { known is some(none) }
-  claim if result is :planning { known is none }
+  claim if result is :stuck { known is :gave_up }
+  claim if result is :planning { known is :pending }
 
   // Any change that has a plan asks for just enough beats for it, and is accepted if it has those.
-  claim (result.needed() is not none) == (known is some(some(_)))
-  claim if known is some(some(plan)) { result.needed() == parade.rhythm.beats_for(plan.steps) }
+  claim (result.needed() is not none) == (known is :found(_))
+  claim if known is :found(plan) { result.needed() == parade.rhythm.beats_for(plan.steps) }
   claim if result is :accepted(needed) { needed <= after.beats }
   claim if result is :late(needed) { after.beats < needed }
 
   link = link_at(parade, index)
   mismatches = headcount.mismatches(link.from, link.to)
   if not mismatches.is_empty() { return :mismatched(mismatches) }
-  answer = answer_at(parade, index, answers) else return :planning
-  plan = answer else return :stuck
+  answer = answer_at(parade, index, answers)
+  :found(plan) = answer else return if answer is :pending { :planning } else { :stuck }
   change = Change { plan, rhythm: parade.rhythm, allowed: parade.formations[index + 1].beats }
   if change.is_accepted() { :accepted(change.needed()) } else { :late(change.needed()) }
 }
@@ -300,7 +301,7 @@ spec fn is_change_at(change: Change, parade: Parade, index: Size, answers: Answe
     and change.plan.to == parade.formations[index + 1].picture
     and change.allowed == parade.formations[index + 1].beats
     and change.rhythm == parade.rhythm
-    and answer_at(parade, index, answers) is some(some(plan))
+    and answer_at(parade, index, answers) is :found(plan)
     and change.plan.steps == plan.steps
     and every route in change.plan.routes { plan.routes.has(route) }
 }
@@ -314,7 +315,7 @@ pub fn playable_show(parade: Parade, answers: Answers) -> Show {
 
   // It stops early only at a change that has no plan.
   claim if result.changes.size + 1 < parade.formations.size {
-    answer_at(parade, result.changes.size, answers) is not some(some(_))
+    answer_at(parade, result.changes.size, answers) is not :found(_)
   }
 
   var show = Show(parade.formations[0].picture)
@@ -322,7 +323,7 @@ pub fn playable_show(parade: Parade, answers: Answers) -> Show {
     // Each plan starts from the picture that the show has reached.
     invariant show.changes.size == index and show.closing() == parade.formations[index].picture
 
-    some(some(plan)) = answer_at(parade, index, answers) else break
+    :found(plan) = answer_at(parade, index, answers) else break
     show.extend(plan, parade.rhythm, parade.formations[index + 1].beats)
   }
 
@@ -379,10 +380,10 @@ pub proof fn is_accepted_once_given(parade: Parade, edited: Parade, index: Size,
     prove untouched_at(edited, index) == untouched_at(parade, index)
     if judge(parade, index, answers) is :late(needed)
         and edited.formations[index + 1].beats >= needed {
-      prove answer_at(parade, index, answers) is some(some(late))
+      prove answer_at(parade, index, answers) is :found(late)
         and room_at(parade, index) < late.steps <= room_at(edited, index)
-      prove answer_at(edited, index, answers) is not some(none)
-      prove if answer_at(edited, index, answers) is some(some(plan)) {
+      prove answer_at(edited, index, answers) is not :gave_up
+      prove if answer_at(edited, index, answers) is :found(plan) {
         plan.steps <= room_at(edited, index)
       }
     }
@@ -416,21 +417,20 @@ pub proof fn stays_accepted_with_more_beats(
   prove dropout_change_at(edited, index) == dropout_change_at(parade, index)
   prove room_at(parade, index) <= room_at(edited, index)
 
-  if answer_at(parade, index, answers) is some(some(plan))
-      and plan.steps <= room_at(parade, index) {
+  if answer_at(parade, index, answers) is :found(plan) and plan.steps <= room_at(parade, index) {
     if repair_at(edited, index) is some(repair) and fallback_at(edited, index, answers) is none {
       prove every beats in 1..=parade.formations[index + 1].beats {
         beats == edited.formations[index + 1].beats
-          or answers.mended.get(tighter(repair, parade.rhythm, beats)) is not some(some(_))
+          or answers.to_repair(tighter(repair, parade.rhythm, beats)) is not :found(_)
       } by {
-        if answers.mended.get(tighter(repair, parade.rhythm, beats)) is some(some(found)) {
+        if answers.to_repair(tighter(repair, parade.rhythm, beats)) is :found(found) {
           plans_are_in_reach(found, room_in(parade.rhythm, beats))
         }
       }
     }
 
-    prove answer_at(edited, index, answers) is not some(none)
-    prove if answer_at(edited, index, answers) is some(some(other)) {
+    prove answer_at(edited, index, answers) is not :gave_up
+    prove if answer_at(edited, index, answers) is :found(other) {
       other.steps <= room_at(edited, index)
     }
   }
@@ -486,7 +486,7 @@ pub proof fn keeps_what_was_handed_out(
   claim if plan.from == parade.formations[index].picture
       and plan.to == parade.formations[index + 1].picture
       and parade.rhythm.beats_for(plan.steps) <= parade.formations[index + 1].beats {
-    answer_at(parade, index, answers) == some(some(plan))
+    answer_at(parade, index, answers) == :found(plan)
       or (dropout_change_at(parade, index) is some(left)
         and left.allowed == parade.formations[index + 1].beats
         and left.rhythm == parade.rhythm)
@@ -507,7 +507,7 @@ pub proof fn handing_out_changes_no_route(
   require after.edition == roll.next_edition(parade, show)
   require after.formations == parade.formations and after.rhythm == parade.rhythm
 
-  claim answer_at(after, index, later) == some(some(show.changes[index].plan))
+  claim answer_at(after, index, later) == :found(show.changes[index].plan)
 
   prove dropout_change_at(after, index) is none
   prove fits_at(show.changes[index], after, index)
@@ -541,7 +541,7 @@ pub proof fn dances_what_was_recorded(
   }
 
   prove every index, change in show.changes {
-    answer_at(parade, index, answers) == some(some(change.plan))
+    answer_at(parade, index, answers) == :found(change.plan)
   } by {
     if edition.dropout_show is none {
       keeps_what_was_handed_out(parade, edition, index, index, answers)

@@ -30,7 +30,7 @@ test "each change is played in the beats of the formation that it leads to" {
 test "a change that has no plan isn't played" {
   parade = parade_of(["Y", ".Y", "..Y"])
   var answers = Answers()
-  answers.record(link_at(parade, 0), none)
+  answers.record(link_at(parade, 0), :gave_up)
   expect verdicts(parade, answers) == [:stuck, :planning]
   expect playable_show(parade, answers).changes.is_empty()
 }
@@ -49,9 +49,9 @@ test "more beats never undo an acceptance, however fickle the planner is" (
     parade.formations[1].beats = beats
     answers = answers_from(
       parade,
-      _ => none,
+      _ => :gave_up,
       repair => {
-        if lucky.any(room => room == repair.room) { mended(repair) } else { none }
+        if lucky.any(room => room == repair.room) { mended(repair) } else { :gave_up }
       },
     )
 
@@ -64,7 +64,8 @@ test "more beats never undo an acceptance, however fickle the planner is" (
 test "forgetting other answers keeps those that a change has fallen back on" {
   var parade = redrawn(handed_out(parade_of(["Y/G", ".Y/.G"])), ["Y/G", "..Y/.G"])
   parade.formations[1].beats = 16
-  var answers = answers_from(parade, _ => none, it => if it.room == 5 { mended(it) } else { none })
+  var answers =
+    answers_from(parade, _ => :gave_up, it => if it.room == 5 { mended(it) } else { :gave_up })
   answers.keep_only(matching_links(parade), repairs(parade))
   expect verdicts(parade, answers) == [:accepted(3)]
 }

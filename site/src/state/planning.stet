@@ -2,8 +2,7 @@
 // changing the beats or the pace never has to wait for the planner.
 import ../planner/mending { Mending }
 import ../planner/search { Search }
-import ../rules/answers { Answers, Link, Repair, is_for, mends }
-import ../rules/plan { Plan }
+import ../rules/answers { Answer, Answers, Link, Repair, is_for, mends }
 import ../rules/rehearsal
 import ./studio
 
@@ -31,55 +30,50 @@ task do_next_job {
       @answers.record(link, answer)
     }
     some(:mend(repair)) => {
-      (answer, fresh) = await mend_in_turns(repair, @answers.known.get(repair.link))
+      outcome = await mend_in_turns(repair, @answers.to_link(repair.link))
       make_room()
-      @answers.record_mended(repair, answer)
-      if fresh is some(found) { @answers.record(repair.link, found) }
+      @answers.record_mended(repair, outcome.mended)
+      if outcome.fresh is not :pending { @answers.record(repair.link, outcome.fresh) }
     }
   }
 }
 
 fn make_room() {
-  if @answers.known.size + @answers.mended.size < max_answers { return }
+  if @answers.count() < max_answers { return }
   @answers.keep_only(rehearsal.matching_links(studio.parade), rehearsal.repairs(studio.parade))
 }
 
-fn search_in_turns(link: Link) -> Plan? {
-  claim is_for(result, link)
+fn search_in_turns(link: Link) -> Answer {
+  claim result is not :pending and is_for(result, link)
 
-  var search = Search(link.from, link.to), next_pause = 0
-  loop {
-    if search.work() >= next_pause {
-      await sleep(1ms)
-      next_pause = search.work() + work_between_pauses
-    }
-
-    match search.advance() {
-      :searching => {}
-      :found(plan) => return plan
-      :stuck => return none
-    }
-  }
+  var search = Search(link.from, link.to)
+  await in_turns(edit search, it => it.work(), it => it.advance())
 }
 
-// It's given what planning afresh gives, if that's known, and gives it back if it is by then.
-fn mend_in_turns(repair: Repair, fresh: Plan??) -> (Plan?, Plan??) {
-  proved require if fresh is some(answer) { is_for(answer, repair.link) }
-  claim mends(result.0, repair)
-  claim if result.1 is some(answer) { is_for(answer, repair.link) }
+// A mending that finds no way round plans the change afresh, as a last resort. It's lent that
+// answer if there is one, and otherwise its own is kept, so that the search isn't made twice.
+data Outcome { mended: Answer, fresh: Answer }
 
-  var mending = Mending.begin(repair, fresh) else return (none, fresh)
+fn mend_in_turns(repair: Repair, fresh: Answer) -> Outcome {
+  proved require is_for(fresh, repair.link)
+  claim result.mended is not :pending and mends(result.mended, repair)
+  claim is_for(result.fresh, repair.link)
+
+  var mending = Mending.begin(repair, fresh) else return Outcome { mended: :gave_up, fresh }
+  mended = await in_turns(edit mending, it => it.work(), it => it.advance())
+  Outcome { mended, fresh: mending.fresh_answer }
+}
+
+// Runs a planner until it answers, and lets the page draw meanwhile.
+fn in_turns<T>(edit planner: T, work: fn(T) -> Int, advance: fn(edit T) -> Answer) -> Answer {
   var next_pause = 0
   loop {
-    if mending.work() >= next_pause {
+    if work(planner) >= next_pause {
       await sleep(1ms)
-      next_pause = mending.work() + work_between_pauses
+      next_pause = work(planner) + work_between_pauses
     }
 
-    match mending.advance() {
-      :searching => {}
-      :found(plan) => return (plan, mending.fresh_answer)
-      :stuck => return (none, mending.fresh_answer)
-    }
+    answer = advance(edit planner)
+    if answer is not :pending { return answer }
   }
 }
