@@ -1,7 +1,11 @@
 // Judges each change of a parade, and joins up as many as can be played.
-import ./answers { Answer, Answers, Link, Repair }
+import ./answers { Answers, Link, Repair }
 import ./card
 import ./change { Beats, Change, max_beats }
+import ./choice {
+  Job, choose, dropout_change_at, fallback_for, handed_out_at, is_in_reach, joins, link_at,
+  repair_at, room_at, room_in, tighter, untouched_at,
+}
 import ./costume { Costume }
 import ./edition { Edition }
 import ./headcount { Mismatch, is_exact_report }
@@ -10,7 +14,6 @@ import ./plan { Plan }
 import ./rhythm { Rhythm, Steps, max_steps }
 import ./roll
 import ./show { Show }
-import ./standing
 
 pub type Verdict =
   | accepted(needed: Int)
@@ -26,15 +29,6 @@ spec fn Verdict.needed(self) -> Int? {
     :late(needed) => needed
     else => none
   }
-}
-
-// Change 0 leads from the first formation to the second.
-fn link_at(parade: Parade, index: Size) -> Link {
-  require index + 1 < parade.formations.size
-  claim result.from == parade.formations[index].picture
-  claim result.to == parade.formations[index + 1].picture
-
-  Link { from: parade.formations[index].picture, to: parade.formations[index + 1].picture }
 }
 
 spec fn counts_match(link: Link) -> Bool {
@@ -58,176 +52,11 @@ pub fn matching_links(parade: Parade) -> List<Link> {
   links.filter(link => headcount.mismatches(link.from, link.to).is_empty())
 }
 
-// How many steps these beats have room for.
-fn room_in(rhythm: Rhythm, beats: Beats) -> Steps {
-  claim every steps: Steps { (steps <= result) == (rhythm.beats_for(steps) <= beats) }
-
-  rhythm.free_counts(beats * rhythm.pace)
-}
-
-fn room_at(parade: Parade, index: Size) -> Steps {
-  require index + 1 < parade.formations.size
-
-  room_in(parade.rhythm, parade.formations[index + 1].beats)
-}
-
-// The latest edition's plan for the change into the same formation.
-fn handed_out_at(parade: Parade, index: Size) -> read Plan? {
-  require index + 1 < parade.formations.size
-
-  some(edition) = parade.edition else return none
-  at = try parade.edition_change_at(index)
-  edition.show.changes[at].plan
-}
-
-// That plan, if neither of its pictures has been touched.
-fn untouched_at(parade: Parade, index: Size) -> read Plan? {
-  require index + 1 < parade.formations.size
-
-  some(plan) = handed_out_at(parade, index) else return none
-  if not joins(plan, parade, index) { return none }
-  plan
-}
-
-fn joins(plan: Plan, parade: Parade, index: Size) -> Bool {
-  require index + 1 < parade.formations.size
-
-  plan.from == parade.formations[index].picture and plan.to == parade.formations[index + 1].picture
-}
-
-// The change as the latest dropout left it, if neither of its pictures has been touched since.
-fn dropout_change_at(parade: Parade, index: Size) -> read Change? {
-  require index + 1 < parade.formations.size
-
-  some(edition) = parade.edition else return none
-  some(show) = edition.dropout_show else return none
-  some(change) = show.changes.get(index) else return none
-  if not joins(change.plan, parade, index) { return none }
-  change
-}
-
-// The plan of a change that can be danced just as a dropout left it, or else as it was handed out.
-fn settled_at(parade: Parade, index: Size) -> read Plan? {
-  require index + 1 < parade.formations.size
-  claim if result is some(plan) { plan.steps <= room_at(parade, index) }
-
-  if dropout_change_at(parade, index) is some(change)
-      and change.allowed == parade.formations[index + 1].beats
-      and change.rhythm == parade.rhythm {
-    return change.plan
-  }
-
-  some(plan) = untouched_at(parade, index) else return none
-  if plan.steps > room_at(parade, index) { return none }
-  plan
-}
-
-// Returns none if the change wasn't handed out, or is settled.
-fn repair_at(parade: Parade, index: Size) -> Repair? {
-  require index + 1 < parade.formations.size
-
-  some(handed_out) = handed_out_at(parade, index) else return none
-  if settled_at(parade, index) is not none { return none }
-  link = link_at(parade, index)
-  Repair { link, standing: standing.routes(handed_out, link), room: room_at(parade, index) }
-}
-
-// The same repair, as it would be if the change had only this many beats.
-fn tighter(repair: Repair, rhythm: Rhythm, beats: Beats) -> Repair {
-  Repair { ..repair, room: room_in(rhythm, beats) }
-}
-
-// Whether everyone has a place of their costume within this many steps, as they do in any plan.
-fn is_in_reach(link: Link, steps: Steps) -> Bool {
-  goals = link.to.places()
-  link.from.places().all(start => {
-    goals.any(goal => goal.costume == start.costume and start.cell.distance(goal.cell) <= steps)
-  })
-}
-
-// The planner may miss with more beats what it finds with fewer, so before a change is called late
-// it's tried with each smaller number, from the least. This is the first that hasn't failed.
-fn fallback_at(parade: Parade, index: Size, answers: Answers) -> Repair? {
-  require index + 1 < parade.formations.size
-  claim if result is some(fallback) {
-    repair_at(parade, index) is some(repair)
-      and answers.to_repair(fallback) is not :gave_up
-      and fallback.room <= room_at(parade, index)
-      and any beats in 1..parade.formations[index + 1].beats {
-        fallback == tighter(repair, parade.rhythm, beats)
-      }
-  }
-
-  claim if result is none and repair_at(parade, index) is some(repair) {
-    every beats in 1..parade.formations[index + 1].beats {
-      not is_in_reach(repair.link, room_in(parade.rhythm, beats))
-        or answers.to_repair(tighter(repair, parade.rhythm, beats)) is :gave_up
-    }
-  }
-
-  repair = try repair_at(parade, index)
-  for beats in 1..parade.formations[index + 1].beats {
-    fallback = tighter(repair, parade.rhythm, beats)
-    if not is_in_reach(repair.link, fallback.room) { continue }
-    if answers.to_repair(fallback) is not :gave_up { return fallback }
-  }
-
-  none
-}
-
+// The repairs whose answers are worth keeping, which the planner would be given if it had none.
 pub fn repairs(parade: Parade) -> List<Repair> {
-  List.filled_by(parade.formations.size - 1, index => repair_at(parade, index)).filter_map(it => it)
+  choices = List.filled_by(parade.formations.size - 1, index => choose(parade, index, Answers()))
+  choices.filter_map(chosen => if chosen is :wait_for(:mend(repair)) { repair } else { none })
 }
-
-// The plan that the change is danced to. Routes are kept if that fits in the beats, and otherwise
-// it's planned afresh.
-fn answer_at(parade: Parade, index: Size, answers: Answers) -> Answer {
-  require index + 1 < parade.formations.size
-  spec afresh = answers.to_link(link_at(parade, index))
-  claim never panics
-  claim terminates
-  claim if parade.edition is none { result == afresh }
-  claim if result is :gave_up { afresh is :gave_up }
-
-  // It's late only if there's nothing to fall back on.
-  claim if result is :found(plan) and plan.steps > room_at(parade, index) {
-    settled_at(parade, index) is none
-      and fallback_at(parade, index, answers) is none
-      and (afresh is not :found(fresh) or fresh.steps > room_at(parade, index))
-      and (dropout_change_at(parade, index) is not some(left)
-        or left.plan.steps > room_at(parade, index))
-  }
-
-  claim if result is :found(plan) {
-    plan.from == parade.formations[index].picture
-      and plan.to == parade.formations[index + 1].picture
-      and parade.rhythm.beats_for(plan.steps) <= max_beats
-  }
-
-  if repair_at(parade, index) is some(repair) {
-    mended = answers.to_repair(repair)
-    if mended is not :gave_up { return mended }
-  } else if settled_at(parade, index) is some(plan) {
-    return :found(plan)
-  }
-
-  (left, room) = (dropout_change_at(parade, index)?.plan, room_at(parade, index))
-  if left is some(plan) and plan.steps <= room { return :found(plan) }
-  fresh = answers.to_link(link_at(parade, index))
-  if fresh is :pending or (fresh is :found(plan) and plan.steps <= room) { return fresh }
-  if fallback_at(parade, index, answers) is some(repair) { return answers.to_repair(repair) }
-
-  // A change that has lost some beats needn't ask for more than its cards take.
-  shorter(shorter(fresh, untouched_at(parade, index)), left)
-}
-
-// A plan that's longer than any fresh one might need more beats than a change can have.
-fn shorter(answer: Answer, other: Plan?) -> Answer {
-  steps_to_beat = if answer is :found(plan) { plan.steps } else { max_steps + 1 }
-  if other is some(plan) and plan.steps < steps_to_beat { :found(plan) } else { answer }
-}
-
-pub type Job = plan(Link) | mend(Repair)
 
 // What the planner has to do for the first change that's waiting for it.
 pub fn next_job(parade: Parade, answers: Answers) -> Job? {
@@ -243,14 +72,9 @@ pub fn next_job(parade: Parade, answers: Answers) -> Job? {
   }
 
   for index in 0..parade.formations.size - 1 {
-    if judge(parade, index, answers) is not :planning { continue }
-    if repair_at(parade, index) is some(repair) and answers.to_repair(repair) is :pending {
-      return :mend(repair)
-    }
-
     link = link_at(parade, index)
-    if answers.to_link(link) is :pending { return :plan(link) }
-    return :mend(fallback_at(parade, index, answers) else panic("it's waiting for nothing"))
+    if not headcount.mismatches(link.from, link.to).is_empty() { continue }
+    if choose(parade, index, answers) is :wait_for(job) { return job }
   }
 
   none
@@ -267,7 +91,7 @@ pub fn judge(parade: Parade, index: Size, answers: Answers) -> Verdict {
   require index + 1 < parade.formations.size
   spec before = parade.formations[index]
   spec after = parade.formations[index + 1]
-  spec known = answer_at(parade, index, answers)
+  spec chosen = choose(parade, index, answers)
   claim never panics
   claim (result is :mismatched(_)) == any costume: Costume {
     before.picture.count(costume) != after.picture.count(costume)
@@ -276,20 +100,24 @@ pub fn judge(parade: Parade, index: Size, answers: Answers) -> Verdict {
   claim if result is :mismatched(found) { is_exact_report(found, before.picture, after.picture) }
 
   // It says "no route found" only if the planner gave up, and "planning" only until it answers.
-  claim if result is :stuck { known is :gave_up }
-  claim if result is :planning { known is :pending }
+  claim if result is :stuck { chosen is :no_plan }
+  claim if result is :planning { chosen is :wait_for(_) }
 
   // Any change that has a plan asks for just enough beats for it, and is accepted if it has those.
-  claim (result.needed() is not none) == (known is :found(_))
-  claim if known is :found(plan) { result.needed() == parade.rhythm.beats_for(plan.steps) }
+  claim (result.needed() is not none) == (chosen is :dance(_))
+  claim if chosen is :dance(plan) { result.needed() == parade.rhythm.beats_for(plan.steps) }
   claim if result is :accepted(needed) { needed <= after.beats }
   claim if result is :late(needed) { after.beats < needed }
 
   link = link_at(parade, index)
   mismatches = headcount.mismatches(link.from, link.to)
   if not mismatches.is_empty() { return :mismatched(mismatches) }
-  answer = answer_at(parade, index, answers)
-  :found(plan) = answer else return if answer is :pending { :planning } else { :stuck }
+  plan = match choose(parade, index, answers) {
+    :dance(found) => found
+    :wait_for(_) => return :planning
+    :no_plan => return :stuck
+  }
+
   change = Change { plan, rhythm: parade.rhythm, allowed: parade.formations[index + 1].beats }
   if change.is_accepted() { :accepted(change.needed()) } else { :late(change.needed()) }
 }
@@ -301,7 +129,7 @@ spec fn is_change_at(change: Change, parade: Parade, index: Size, answers: Answe
     and change.plan.to == parade.formations[index + 1].picture
     and change.allowed == parade.formations[index + 1].beats
     and change.rhythm == parade.rhythm
-    and answer_at(parade, index, answers) is :found(plan)
+    and choose(parade, index, answers) is :dance(plan)
     and change.plan.steps == plan.steps
     and every route in change.plan.routes { plan.routes.has(route) }
 }
@@ -315,7 +143,7 @@ pub fn playable_show(parade: Parade, answers: Answers) -> Show {
 
   // It stops early only at a change that has no plan.
   claim if result.changes.size + 1 < parade.formations.size {
-    answer_at(parade, result.changes.size, answers) is not :found(_)
+    choose(parade, result.changes.size, answers) is not :dance(_)
   }
 
   var show = Show(parade.formations[0].picture)
@@ -323,7 +151,7 @@ pub fn playable_show(parade: Parade, answers: Answers) -> Show {
     // Each plan starts from the picture that the show has reached.
     invariant show.changes.size == index and show.closing() == parade.formations[index].picture
 
-    :found(plan) = answer_at(parade, index, answers) else break
+    :dance(plan) = choose(parade, index, answers) else break
     show.extend(plan, parade.rhythm, parade.formations[index + 1].beats)
   }
 
@@ -378,12 +206,13 @@ pub proof fn is_accepted_once_given(parade: Parade, edited: Parade, index: Size,
   if edited.edition_change_at(index) == parade.edition_change_at(index) {
     prove handed_out_at(edited, index) == handed_out_at(parade, index)
     prove untouched_at(edited, index) == untouched_at(parade, index)
+    prove dropout_change_at(edited, index) == dropout_change_at(parade, index)
     if judge(parade, index, answers) is :late(needed)
         and edited.formations[index + 1].beats >= needed {
-      prove answer_at(parade, index, answers) is :found(late)
+      prove choose(parade, index, answers) is :dance(late)
         and room_at(parade, index) < late.steps <= room_at(edited, index)
-      prove answer_at(edited, index, answers) is not :gave_up
-      prove if answer_at(edited, index, answers) is :found(plan) {
+      prove choose(edited, index, answers) is not :no_plan
+      prove if choose(edited, index, answers) is :dance(plan) {
         plan.steps <= room_at(edited, index)
       }
     }
@@ -417,8 +246,10 @@ pub proof fn stays_accepted_with_more_beats(
   prove dropout_change_at(edited, index) == dropout_change_at(parade, index)
   prove room_at(parade, index) <= room_at(edited, index)
 
-  if answer_at(parade, index, answers) is :found(plan) and plan.steps <= room_at(parade, index) {
-    if repair_at(edited, index) is some(repair) and fallback_at(edited, index, answers) is none {
+  if choose(parade, index, answers) is :dance(plan) and plan.steps <= room_at(parade, index) {
+    if repair_at(edited, index) is some(repair)
+        and fallback_for(repair, edited.rhythm, edited.formations[index + 1].beats, answers)
+          is none {
       prove every beats in 1..=parade.formations[index + 1].beats {
         beats == edited.formations[index + 1].beats
           or answers.to_repair(tighter(repair, parade.rhythm, beats)) is not :found(_)
@@ -429,8 +260,8 @@ pub proof fn stays_accepted_with_more_beats(
       }
     }
 
-    prove answer_at(edited, index, answers) is not :gave_up
-    prove if answer_at(edited, index, answers) is :found(other) {
+    prove choose(edited, index, answers) is not :no_plan
+    prove if choose(edited, index, answers) is :dance(other) {
       other.steps <= room_at(edited, index)
     }
   }
@@ -486,10 +317,10 @@ pub proof fn keeps_what_was_handed_out(
   claim if plan.from == parade.formations[index].picture
       and plan.to == parade.formations[index + 1].picture
       and parade.rhythm.beats_for(plan.steps) <= parade.formations[index + 1].beats {
-    answer_at(parade, index, answers) == :found(plan)
-      or (dropout_change_at(parade, index) is some(left)
-        and left.allowed == parade.formations[index + 1].beats
-        and left.rhythm == parade.rhythm)
+    choose(parade, index, answers) == :dance(plan)
+      or (dropout_change_at(parade, index) is some(change)
+        and change.allowed == parade.formations[index + 1].beats
+        and change.rhythm == parade.rhythm)
   }
 }
 
@@ -507,7 +338,7 @@ pub proof fn handing_out_changes_no_route(
   require after.edition == roll.next_edition(parade, show)
   require after.formations == parade.formations and after.rhythm == parade.rhythm
 
-  claim answer_at(after, index, later) == :found(show.changes[index].plan)
+  claim choose(after, index, later) == :dance(show.changes[index].plan)
 
   prove dropout_change_at(after, index) is none
   prove fits_at(show.changes[index], after, index)
@@ -541,7 +372,7 @@ pub proof fn dances_what_was_recorded(
   }
 
   prove every index, change in show.changes {
-    answer_at(parade, index, answers) == :found(change.plan)
+    choose(parade, index, answers) == :dance(change.plan)
   } by {
     if edition.dropout_show is none {
       keeps_what_was_handed_out(parade, edition, index, index, answers)
