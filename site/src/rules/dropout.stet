@@ -2,6 +2,7 @@
 import ./answers { Answers }
 import ./edition { Edition, Stamp }
 import ./grid { Cell }
+import ./guarantees
 import ./numbering
 import ./parade { Formation, Parade }
 import ./plan { Plan, Route, is_cut_from }
@@ -128,13 +129,13 @@ pub proof fn changes_nobody_else(parade: Parade, answers: Answers, dancer: Size,
   if without(parade, before, dancer) returns smaller
       and smaller.edition is some(edition)
       and before.without(dancer) returns rest {
-    prove every index, change in rest.changes { rehearsal.fits_at(change, smaller, index) } by {
+    prove every index, change in rest.changes { guarantees.fits_at(change, smaller, index) } by {
       prove is_without(change, before.changes[index], dancer)
       prove change.plan.from == smaller.formations[index].picture
       prove change.plan.to == smaller.formations[index + 1].picture
     }
 
-    rehearsal.dances_what_was_recorded(smaller, edition, rest, later)
+    guarantees.dances_what_was_recorded(smaller, edition, rest, later)
     prove every index, change in rest.changes {
       every kept, route in change.plan.routes {
         is_anothers(route, before.changes[index].plan, dancer)

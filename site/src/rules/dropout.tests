@@ -1,4 +1,5 @@
 import ./helpers { dropped, handed_out, marks, parade_of, redrawn, show_for, upkeep_for }
+import ./jobs
 import ./roll { Upkeep }
 
 const nothing_due = Upkeep { reprints: [], withdrawn: [] }
@@ -12,7 +13,7 @@ test "a dancer is erased where their card has them, and not where another of the
 
 test "the others keep a wait that they no longer need, and don't rely on the planner" {
   parade = dropped(handed_out(parade_of([".Y/G", "/..G/.Y"])), 2)
-  expect upkeep_for(parade) == nothing_due and rehearsal.next_job(parade, Answers()) is none
+  expect upkeep_for(parade) == nothing_due and jobs.next_job(parade, Answers()) is none
 }
 
 test "a change that was made again with the same cards is recorded too" {

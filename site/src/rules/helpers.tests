@@ -6,6 +6,7 @@ import ./change { Beats }
 import ./costume { Costume }
 import ./dropout
 import ./grid { Cell, Column, Lane }
+import ./jobs
 import ./parade { Formation, Parade }
 import ./picture { Picture }
 import ./plan { Route }
@@ -82,7 +83,7 @@ pub fn answers_from(
   mend: fn(Repair) -> Answer,
 ) -> Answers {
   var answers = Answers()
-  while rehearsal.next_job(parade, answers) is some(job) {
+  while jobs.next_job(parade, answers) is some(job) {
     match job {
       :plan(link) => answers.record(link, plan(link))
       :mend(repair) => answers.record_mended(repair, mend(repair))

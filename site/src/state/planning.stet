@@ -3,6 +3,7 @@
 import ../planner/mending { Mending }
 import ../planner/search { Search }
 import ../rules/answers { Answer, Answers, Link, Repair, is_for, mends }
+import ../rules/jobs
 import ../rules/rehearsal
 import ./studio
 
@@ -14,7 +15,7 @@ const work_between_pauses = 6000
 
 var answers = Answers()
 
-live job = rehearsal.next_job(studio.parade, @answers)
+live job = jobs.next_job(studio.parade, @answers)
 
 pub live verdicts = rehearsal.verdicts(studio.parade, @answers)
 pub live show = rehearsal.playable_show(studio.parade, @answers)
@@ -40,7 +41,7 @@ task do_next_job {
 
 fn make_room() {
   if @answers.count() < max_answers { return }
-  @answers.keep_only(rehearsal.matching_links(studio.parade), rehearsal.repairs(studio.parade))
+  @answers.keep_only(jobs.matching_links(studio.parade), jobs.repairs(studio.parade))
 }
 
 fn search_in_turns(link: Link) -> Answer {
