@@ -1,4 +1,5 @@
 // How an edition is saved. It's read back through the same checks that any plan has to pass.
+import format { Flat }
 import json { Json }
 import ./change { Beats }
 import ./edition { Edition, Stamp, has_whole_cards, max_number }
@@ -15,7 +16,7 @@ pub data SavedEdition {
   highest: Serial,
   opening_id: Int? = none,
   opening: Picture,
-  changes: List<SavedChange>,
+  changes: List<ChangeInto>,
   cards: List<SavedCard>,
   dropout_show: SavedShow? = none,
 }
@@ -23,16 +24,20 @@ pub data SavedEdition {
 // Files have always had that show under this name, though it's no card to reprint.
 SavedEdition is Json { dropout_show as "draft" }
 
-pub data SavedChange is Json { formation_id: Int, picture: Picture, beats: Beats, rhythm: Rhythm }
+// `picture` is the one that it leads to.
+pub data SavedChange is Json { picture: Picture, beats: Beats, rhythm: Rhythm }
+
+// A handed-out change also names its formation. In the file, all four fields are in one object.
+pub data ChangeInto is Json { formation_id: Int, change: Flat<SavedChange> }
 
 // `start` is a cell's label. There's a route for each change, with a letter for each of the
 // dancer's own steps until they arrive.
 pub data SavedCard is Json { number: Int, edition: Int, start: Text, routes: List<Text> }
 
 // A show whose cards have no numbers. Each dancer's routes are as on a card, in the cast's order.
-pub data SavedShow is Json { opening: Picture, legs: List<SavedLeg>, routes: List<List<Text>> }
+pub data SavedShow { opening: Picture, changes: List<SavedChange>, routes: List<List<Text>> }
 
-pub data SavedLeg is Json { picture: Picture, beats: Beats, rhythm: Rhythm }
+SavedShow is Json { changes as "legs" }
 
 table Way | letter: u8 | dx: Int | dy: Int {
   forward | 'F'        | 1       | 0
@@ -49,11 +54,9 @@ pub fn write(edition: Edition) -> SavedEdition {
     highest: edition.highest,
     opening_id: edition.opening_id,
     opening: show.opening,
-    changes: List.filled_by(show.legs.size, index => SavedChange {
+    changes: List.filled_by(show.changes.size, index => ChangeInto {
       formation_id: edition.formation_ids[index],
-      picture: show.legs[index].picture,
-      beats: show.legs[index].beats,
-      rhythm: show.legs[index].rhythm,
+      change: Flat(show.changes[index]),
     }),
     cards: List.filled_by(show.routes.size, dancer => SavedCard {
       number: edition.stamps[dancer].number,
@@ -68,7 +71,7 @@ pub fn write(edition: Edition) -> SavedEdition {
 fn write_show(show: Show) -> SavedShow {
   SavedShow {
     opening: show.opening,
-    legs: show.changes.map(change => SavedLeg {
+    changes: show.changes.map(change => SavedChange {
       picture: change.plan.to,
       beats: change.allowed,
       rhythm: change.rhythm,
@@ -100,15 +103,10 @@ pub fn read(saved: SavedEdition) -> Edition? {
   }
 
   if cards.size != saved.cards.size { return none }
-  legs = saved.changes.map(change => SavedLeg {
-    picture: change.picture,
-    beats: change.beats,
-    rhythm: change.rhythm,
-  })
-
+  changes = saved.changes.map(into => into.change.value)
   routes = cards.map(card => card.routes)
-  show = try read_show(SavedShow { opening: saved.opening, legs, routes })
-  formation_ids = saved.changes.map(change => change.formation_id)
+  show = try read_show(SavedShow { opening: saved.opening, changes, routes })
+  formation_ids = saved.changes.map(into => into.formation_id)
   stamps = cards.map(card => Stamp { number: card.number, edition: card.edition })
   handed_out =
     try Edition.checked(saved.number, saved.highest, show, saved.opening_id, formation_ids, stamps)
@@ -119,19 +117,23 @@ pub fn read(saved: SavedEdition) -> Edition? {
 fn read_show(saved: SavedShow) -> Show? {
   var show = Show(saved.opening)
   if saved.routes.size != show.cast.size { return none }
-  if saved.routes.any(texts => texts.size != saved.legs.size) { return none }
+  if saved.routes.any(texts => texts.size != saved.changes.size) { return none }
   var picture = copy saved.opening, places = copy show.cast
-  for index, leg in saved.legs {
+  for index, change in saved.changes {
     steps = try Steps.of(saved.routes.map(texts => texts[index].size).max() else 0)
-    if leg.rhythm.beats_for(steps) > leg.beats { return none }
+    if change.rhythm.beats_for(steps) > change.beats { return none }
     var routes = List<Route>()
     for dancer, place in places {
       cells = try follow(place.cell, saved.routes[dancer][index])
       routes.push(Route { costume: place.costume, cells }.lasting(steps))
     }
 
-    show.extend(try Plan.checked(picture, leg.picture, steps, routes), leg.rhythm, leg.beats)
-    picture = leg.picture
+    show.extend(
+      try Plan.checked(picture, change.picture, steps, routes),
+      change.rhythm,
+      change.beats,
+    )
+    picture = change.picture
     places = routes.map(route => route.end())
   }
 
