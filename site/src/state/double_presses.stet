@@ -1,6 +1,9 @@
 // Once a press has closed something, the rest of its double click or tap lands on whatever lay
 // behind. Stet drops that only on another control, so this drops it everywhere, as on the grid. It
 // does the same after a press on a button that says `data-one-press`.
+//
+// All of that goes by what the first press hit. Drop out has a check of its own in
+// views/dancer_card.stet, because it refuses a second click wherever the first one landed.
 import browser
 import ./easel
 

@@ -31,6 +31,8 @@ pub view DancerCard(entry: Entry, change_count: Size, stops_early: Bool) {
       </p>
 
       // A double click's second half would drop out whoever has this card's place or number next.
+      // `data-one-press` isn't enough, since it acts only if the first half was on the button too.
+      // This refuses any second click, even one whose first half missed.
       <button
         class="small"
         aria-label="Drop out No. {entry.number}"
